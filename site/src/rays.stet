@@ -52,6 +52,27 @@ pub fn first_hit(ray: Ray, reach: Distance, things: [Thing]) -> Hit? {
   nearest
 }
 
+// A thing that isn't near a ray's origin can't be hit, so it's safe to leave out of a search.
+pub proof fn only_near_things_are_touched(
+  ray: Ray,
+  distance: Distance,
+  reach: Distance,
+  thing: Thing,
+) {
+  require distance <= reach, not thing.is_near(ray.origin, reach)
+  claim not touches(ray, distance, thing)
+
+  spec x = (ray.origin.x - thing.center.x) * unit + ray.dx * distance
+  spec y = (ray.origin.y - thing.center.y) * unit + ray.dy * distance
+  prove (ray.dx * distance).abs() <= unit * reach and (ray.dy * distance).abs() <= unit * reach
+  outside_the_square(x, y, thing.radius * unit)
+}
+
+proof fn outside_the_square(x: Int, y: Int, radius: Int) {
+  require radius >= 0, x.abs() > radius or y.abs() > radius
+  claim x * x + y * y > radius * radius
+}
+
 // How far the ray goes before it enters the thing, if it does so within reach.
 fn entry(ray: Ray, reach: Distance, thing: Thing) -> Distance? {
   claim if result is some(distance) { distance <= reach and touches(ray, distance, thing) }
