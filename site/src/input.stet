@@ -1,0 +1,52 @@
+// The keys that are held, and where the pointer is.
+import ./dolphin { Steering, widest_look }
+import ./vector { Vector }
+
+type Control = forward | backward | left | right | look_left | look_right | buzz
+
+// Keys go by their place on the keyboard, so that they work in any layout and with Caps Lock on.
+table control_of(code: Str) -> Control? {
+  "KeyW" or "ArrowUp"    => :forward
+  "KeyS" or "ArrowDown"  => :backward
+  "KeyA" or "ArrowLeft"  => :left
+  "KeyD" or "ArrowRight" => :right
+  "KeyQ"                 => :look_left
+  "KeyE"                 => :look_right
+  "Space"                => :buzz
+  else                   => none
+}
+
+var held_keys = Map<Text, Control>()
+pub var pointer: Vector? = none
+
+pub live is_buzzing = is_held(:buzz)
+
+pub fn press(event: KeyEvent) {
+  if event.ctrl or event.meta or event.alt { return }
+  @held_keys[event.code] = control_of(event.code) else return
+  event.prevent_default()
+}
+
+pub fn release(event: KeyEvent) {
+  if @held_keys.swap_remove(event.code) is not none { event.prevent_default() }
+}
+
+pub fn release_all() { @held_keys = Map() }
+
+pub fn point(event: PointerEvent) { @pointer = Vector { x: event.x, y: event.y } }
+
+// `pointer_look` is where the pointer would turn her head, if no key overrides it.
+pub fn steering(pointer_look: F64) -> Steering {
+  look = axis(:look_left, :look_right)
+  Steering {
+    thrust: axis(:backward, :forward),
+    turn: axis(:left, :right),
+    look: if look == 0.0 { pointer_look } else { look * widest_look * 0.75 },
+  }
+}
+
+fn is_held(control: Control) -> Bool { @held_keys.any((_, held) => held == control) }
+
+fn axis(negative: Control, positive: Control) -> F64 {
+  (if is_held(positive) { 1.0 } else { 0.0 }) - (if is_held(negative) { 1.0 } else { 0.0 })
+}
