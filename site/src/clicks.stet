@@ -12,10 +12,10 @@ pub const half_beam = 360
 // How fast she clicks. She only listens until the next click, so a faster pace has a shorter reach,
 // and in return its rays are closer together.
 pub table Pace | label: Str | interval_ms: Int | reach: Distance | ray_spacing: Int {
-  slow         | "Slow"     | 750              | 1800            | 40
-  steady       | "Steady"   | 500              | 1200            | 24
-  quick        | "Quick"    | 300              | 700             | 16
-  buzz         | "Buzz"     | 170              | 400             | 10
+  slow         | "Slow"     | 750              | 1800            | 24
+  steady       | "Steady"   | 500              | 1200            | 12
+  quick        | "Quick"    | 300              | 700             | 8
+  buzz         | "Buzz"     | 170              | 400             | 6
 }
 
 // `facing` is the way that her head pointed.

@@ -15,7 +15,7 @@ test "bark that's ten meters ahead answers after 400 ms" {
 }
 
 test "the rays cover the whole beam evenly" {
-  (pace, count) = each((Pace.slow, 18), (Pace.steady, 30), (Pace.quick, 45), (Pace.buzz, 72))
+  (pace, count) = each((Pace.slow, 30), (Pace.steady, 60), (Pace.quick, 90), (Pace.buzz, 120))
   bearings = click(pace, number: each(0..9)).bearings()
   expect bearings.size == count
   for i in 1..count { expect bearings[i] - bearings[i - 1] == 720 / count }
@@ -24,7 +24,7 @@ test "the rays cover the whole beam evenly" {
 test "a trunk at her side is only heard once she turns her head to it" {
   things = [disc(:trunk, 0, 500, 20)]
   expect click(:slow).echoes(things).is_empty()
-  expect click(:slow, facing: 700).echoes(things).map(echo => echo.bearing) == [200]
+  expect click(:slow, facing: 660).echoes(things).map(echo => echo.bearing) == [240]
   expect click(:slow, facing: to_tenths(-1.2)).echoes(things).is_empty()
 }
 
@@ -36,7 +36,7 @@ test "a fish behind a trunk returns nothing" {
 }
 
 test "a buzz finds a twig that a slow click misses, but not a trunk at five meters" {
-  (twig, trunk) = (disc(:root, 300, 10, 4), disc(:trunk, 520, -150, 30))
+  (twig, trunk) = (disc(:root, 300, 6, 4), disc(:trunk, 520, -150, 30))
   expect Set.of(click(:slow).echoes([twig, trunk]).map(echo => echo.source)) == Set.of([trunk])
   expect Set.of(click(:buzz).echoes([twig, trunk]).map(echo => echo.source)) == Set.of([twig])
 }

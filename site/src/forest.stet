@@ -30,8 +30,8 @@ pub fn Forest.new(seed: Seed) -> Forest {
   var forest = Forest { seed, things: banks(edit rng), pools: pools(edit rng, channels), channels }
   for x in jam_places { forest.add_log_jam(edit rng, x) }
   for _ in 0..40 { forest.add_giant(edit rng, anywhere(edit rng)) }
-  for _ in 0..560 {
-    _ = forest.add_tree(anywhere(edit rng), 16.0 + 44.0 * rng.float().powi(2))
+  for _ in 0..800 {
+    _ = forest.add_tree(anywhere(edit rng), 18.0 + 42.0 * rng.float().powi(2))
   }
 
   for _ in 0..36 { forest.add_bush(edit rng, anywhere(edit rng)) }

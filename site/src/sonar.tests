@@ -25,7 +25,7 @@ test "a mark lies on the near side of its source" {
   var sonar = Sonar()
   _ = sonar.send(:steady, here, 0, [trunk])
   _ = sonar.listen(500)
-  expect sonar.marks.size == 4
+  expect sonar.marks.size == 8
   for mark in sonar.marks {
     expect trunk.gap_to(mark.position()).abs() <= 1.0 and mark.position().x < 1200.0
   }

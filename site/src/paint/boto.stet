@@ -5,10 +5,13 @@ import ../dolphin { Dolphin }
 import ../vector { Vector, polar }
 import ./pen { Pen, fill_disc, fill_oval, fill_smooth, placed }
 
-// Half her width at each joint of her spine.
-const girths = [17.0, 22.5, 25.0, 24.5, 22.0, 18.0, 13.5, 9.0, 6.0, 4.0]
+// How far the joints of her head are from her neck, starting at the tip of her beak.
+const head_joints = [72.0, 56.0, 39.0, 33.0, 19.0]
 
-// The right halves of her fins and head, each facing along x.
+// Half her width at each joint of her head, and then of her spine.
+const girths = [3.4, 3.5, 4.6, 12.0, 17.0, 18.0, 22.5, 25.0, 24.5, 22.0, 18.0, 13.5, 9.0, 6.0, 4.0]
+
+// The right halves of her fins, each facing along x.
 const flipper = [
   (8.0, 14.0), (4.0, 36.0), (-14.0, 56.0), (-36.0, 62.0), (-26.0, 42.0), (-14.0, 28.0),
   (-14.0, 14.0),
@@ -17,10 +20,6 @@ const flipper = [
 const fluke = [
   (14.0, -2.0), (6.0, 10.0), (-6.0, 28.0), (-26.0, 42.0), (-19.0, 20.0), (-19.0, 4.0),
   (-10.0, -3.0),
-]
-
-const head = [
-  (-14.0, 12.0), (-2.0, 19.0), (16.0, 18.0), (29.0, 12.0), (35.0, 4.6), (52.0, 3.6), (70.0, 3.4),
 ]
 
 // She's painted several times, narrower and paler each time, which makes her look round.
@@ -33,12 +32,10 @@ pub fn paint(pen: Pen, dolphin: Dolphin) {
   pen.fill_style = "#d67a8e"
   paint_fins(pen, spine, 1, flipper, 0.12 * (dolphin.stroke * 0.5).sin())
   paint_fins(pen, spine, spine.size - 1, fluke, 0.16 * dolphin.stroke.sin())
+  body = head_joints.map(length => dolphin.position + polar(dolphin.facing(), length)) + spine
   for (share, color) in coats {
     pen.fill_style = color
-    fill_smooth(pen, flank(spine, share) + flank(spine, -share).reversed())
-    placed(pen, dolphin.position, dolphin.facing(), () => {
-      fill_smooth(pen, outline(head, share) + outline(head, -share).reversed())
-    })
+    fill_smooth(pen, flank(body, share) + flank(body, -share).reversed())
   }
 
   // A boto has a low ridge where other dolphins have a fin.
@@ -59,11 +56,8 @@ fn angle_at(spine: [Vector], joint: Int) -> F64 {
 }
 
 // One side of her body. A negative `share` gives the left.
-fn flank(spine: [Vector], share: F64) -> List<Vector> {
-  List.filled_by(
-    spine.size,
-    i => spine[i] + polar(angle_at(spine, i) + pi / 2.0, girths[i] * share),
-  )
+fn flank(body: [Vector], share: F64) -> List<Vector> {
+  List.filled_by(body.size, i => body[i] + polar(angle_at(body, i) + pi / 2.0, girths[i] * share))
 }
 
 fn outline(half: [(F64, F64)], share: F64) -> List<Vector> {
@@ -83,9 +77,9 @@ fn paint_fins(pen: Pen, spine: [Vector], joint: Int, fin: [(F64, F64)], sweep: F
 
 fn paint_face(pen: Pen) {
   pen.fill_style = "#fdcdd2"
-  fill_oval(pen, Vector { x: 19.0 }, 10.0, 7.5, 0.0)
+  fill_oval(pen, Vector { x: 24.0 }, 9.0, 7.0, 0.0)
   pen.fill_style = "#b85f76"
-  fill_oval(pen, Vector { x: 3.0 }, 1.4, 3.2, 0.0)
+  fill_oval(pen, Vector { x: 10.0 }, 1.4, 3.2, 0.0)
   pen.fill_style = "#3b1822"
-  for y in [-15.0, 15.0] { fill_disc(pen, Vector { x: 17.0, y }, 1.6) }
+  for y in [-13.5, 13.5] { fill_disc(pen, Vector { x: 22.0, y }, 1.6) }
 }

@@ -9,7 +9,7 @@ import ../sonar { Mark, Sonar, mark_life_ms }
 import ../things { Voice }
 import ../vector { Vector, polar }
 import ./boto
-import ./pen { Pen, fill_disc, fill_glow, fill_oval, stroke_ring, trace_line }
+import ./pen { Pen, fill_disc, fill_glow, fill_oval, stroke_line, stroke_ring, trace_line }
 
 const sound_rgb = "255 190 170"
 
@@ -102,34 +102,42 @@ fn paint_wake(pen: Pen, wake: [Vector]) {
 fn paint_mark(pen: Pen, mark: Mark, age_ms: F64) {
   position = mark.position()
   flare = (-age_ms / 260.0).exp()
-  strength = 0.6 * (1.0 - age_ms / F64(mark_life_ms)).powi(2) + 0.4 * flare
-  size = 2.0 + F64(mark.distance) * to_radians(mark.click.pace.ray_spacing) * 0.36
+  strength = 0.6 * (1.0 - age_ms / F64(mark_life_ms)) + 0.4 * flare
+  size = 2.0 + F64(mark.distance) * to_radians(mark.click.pace.ray_spacing) * 0.5
   across = to_radians(Int(mark.click.facing) + mark.bearing) + pi / 2.0
   pen.fill_style = color_of(mark.voice)
-  if flare > 0.05 {
-    pen.global_alpha = 0.05 * flare
-    for share in [1.0, 1.5, 2.1] { fill_disc(pen, position, (size + 5.0) * share) }
-  }
-
+  if flare > 0.08 { paint_flare(pen, mark, size, flare) }
   pen.global_alpha = strength
   match mark.voice {
-    :knock => fill_oval(pen, position, size, 1.2 + size * 0.17, across)
+    :knock => fill_oval(pen, position, size, 0.8 + size * 0.3, across)
     :thud => fill_oval(pen, position, size * 1.2, 1.2 + size * 0.45, across)
     :hiss => fill_oval(
       pen,
       position,
-      2.0 + size * 0.5,
-      0.8 + size * 0.15,
+      1.5 + size * 0.7,
+      0.6 + size * 0.26,
       F64(mark.distance + mark.bearing),
     )
     :chirp => paint_chirp(pen, position, strength, flare)
   }
 }
 
+// A new mark has a halo, and a thread that leads back to where she heard it from.
+fn paint_flare(pen: Pen, mark: Mark, size: F64, flare: F64) {
+  position = mark.position()
+  pen.global_alpha = 0.055 * flare
+  for share in [1.7, 2.7] { fill_disc(pen, position, size * share) }
+
+  pen.global_alpha = 0.013 * min(size, 10.0) * flare
+  pen.stroke_style = color_of(mark.voice)
+  pen.line_width = size * 0.25
+  stroke_line(pen, [mark.click.origin.vector(), position])
+}
+
 // A fish soon moves on, so its mark dims sooner than the others.
 fn paint_chirp(pen: Pen, position: Vector, strength: F64, flare: F64) {
   pen.global_alpha = strength * strength
-  fill_disc(pen, position, 3.0 + 3.0 * flare)
+  fill_disc(pen, position, 3.0 + 5.0 * flare)
   pen.global_alpha = 0.7 * flare
   pen.stroke_style = color_of(:chirp)
   pen.line_width = 1.5
