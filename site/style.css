@@ -28,4 +28,22 @@ main {
   height: 100%;
   cursor: crosshair;
   touch-action: none;
+  transition: translate 0.7s;
+}
+
+/* She makes room for the title. */
+@media (width >= 40rem) {
+  main:has(.title) #water {
+    translate: 17%;
+  }
+}
+
+h1,
+h2 {
+  font-weight: 400;
+  letter-spacing: -0.01em;
+}
+
+kbd + kbd {
+  margin-left: 0.15rem;
 }

@@ -89,11 +89,22 @@ fn thud() -> Instrument {
   }
 }
 
-fn noise(ms: Int) -> List<F32> {
+pub fn noise(ms: Int) -> List<F32> {
   var rng = random.new(ms)
   wave(ms, _ => 2.0 * rng.float() - 1.0)
 }
 
 pub fn click() -> List<F32> {
   wave(8, t => 0.3 * strike(t, 0.0001, 0.0012) * (sine(2900.0, t) + 0.5 * sine(4700.0, t)))
+}
+
+pub fn bump() -> List<F32> {
+  wave(300, t => 0.5 * strike(t, 0.004, 0.05) * sine(110.0 - 90.0 * t, t))
+}
+
+// Two rising bubbles.
+pub fn gulp() -> List<F32> { wave(400, t => bubble(420.0, t) + bubble(630.0, t - 0.09)) }
+
+fn bubble(hertz: F64, time: F64) -> F64 {
+  0.25 * strike(time, 0.004, 0.045) * sine(hertz * (1.0 + 5.0 * time), time)
 }

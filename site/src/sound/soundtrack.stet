@@ -1,0 +1,37 @@
+// Decides what's heard as things happen.
+import ../clicks { Click }
+import ../forest
+import ../swim { Event, Swim }
+import ../things { Kind, Point, Thing }
+import ./mix { Clip }
+import ./speaker { Speaker }
+import ./synth { Orchestra }
+
+var orchestra = Orchestra()
+
+pub fn play(event: Event, swim: Swim) {
+  match event {
+    :clicked(echoes) => Speaker.play(mix.click_with(echoes, @orchestra))
+    :caught => Speaker.play(Clip.centered(synth.gulp()))
+    :bumped => Speaker.play(Clip.centered(synth.bump()))
+  }
+
+  // The river's rumble grows as she nears it, and is loudest when she faces it.
+  facing = swim.dolphin.facing()
+  nearness = 0.25 + 0.75 * (swim.dolphin.position.x / forest.length).powi(2)
+  Speaker.place_river(nearness * (0.7 + 0.3 * facing.cos()), -0.8 * facing.sin())
+}
+
+// Plays one click, with a thing of this kind four meters off to the left and another twice as far
+// to the right.
+pub fn demonstrate(kind: Kind) {
+  click = Click { number: 0, sent_at: 0, pace: :steady, origin: Point { x: 0, y: 0 }, facing: 0 }
+  things = [Point { x: 380, y: -200 }, Point { x: 730, y: 390 }].map(center => Thing {
+    kind,
+    center,
+    radius: 30,
+  })
+
+  Speaker.turn_on()
+  Speaker.play(mix.click_with(click.echoes(things), @orchestra))
+}

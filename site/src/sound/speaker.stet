@@ -1,0 +1,79 @@
+// The page's only way to make a sound. It's a port, so that tests can hear what's played.
+import browser
+import ./mix { Clip }
+import ./synth
+
+pub port Speaker {
+  // A browser only allows sound after a click or a key press, so this is called from those.
+  turn_on()
+  play(clip: Clip)
+
+  // `level` runs from 0 to 1, and `side` from -1 on her left to 1 on her right.
+  place_river(level: F64, side: F64)
+}
+
+type Rig {
+  context: AudioContext,
+  volume: GainNode,
+  river_level: GainNode,
+  river_side: StereoPannerNode,
+}
+
+var rig: Rig? = none
+
+pub data WebAudio {}
+
+pub WebAudio is Speaker {
+  fn turn_on(self) { start() }
+  fn play(self, clip: Clip) { play_clip(clip) }
+  fn place_river(self, level: F64, side: F64) { move_river(level, side) }
+}
+
+fn start() {
+  if @rig is none and window.supports("AudioContext") { @rig = Rig(AudioContext()) }
+}
+
+fn Rig.new(context: AudioContext) -> Rig {
+  volume = GainNode(context)
+  river = AudioBufferSourceNode(
+    context,
+    buffer: buffer_of(Clip.centered(synth.noise(3000))),
+    loop_value: true,
+  )
+  rumble = BiquadFilterNode(context, type: :lowpass, frequency: 340)
+  river_level = GainNode(context, gain: 0)
+  river_side = StereoPannerNode(context)
+  river.connect(rumble)
+  rumble.connect(river_level)
+  river_level.connect(river_side)
+  river_side.connect(volume)
+  volume.connect(context.destination)
+  river.start()
+  Rig { context, volume, river_level, river_side }
+}
+
+fn buffer_of(clip: Clip) -> AudioBuffer {
+  buffer = AudioBuffer(
+    length: clip.left.size,
+    number_of_channels: 2,
+    sample_rate: synth.samples_per_ms * 1000,
+  )
+  buffer.copy_to_channel(clip.left, 0)
+  buffer.copy_to_channel(clip.right, 1)
+  buffer
+}
+
+fn play_clip(clip: Clip) {
+  if @rig is some(rig) {
+    source = AudioBufferSourceNode(rig.context, buffer: buffer_of(clip))
+    source.connect(rig.volume)
+    source.start()
+  }
+}
+
+fn move_river(level: F64, side: F64) {
+  if @rig is some(rig) {
+    rig.river_level.gain.set_target_at_time(0.4 * level, rig.context.current_time, 0.5)
+    rig.river_side.pan.set_target_at_time(side, rig.context.current_time, 0.15)
+  }
+}

@@ -1,0 +1,98 @@
+.title {
+  position: absolute;
+  inset: 0 auto 0 0;
+  display: grid;
+  align-content: safe center;
+  gap: 1.5rem;
+  width: min(33rem, 100%);
+  padding: 1.5rem 4rem;
+  overflow-y: auto;
+  background: linear-gradient(90deg, #050404f0 55%, transparent);
+}
+
+h1 {
+  font-size: 3.5rem;
+  line-height: 1;
+}
+
+h1 i {
+  color: var(--pink);
+  font-size: 0.62em;
+}
+
+h1 i::after {
+  content: "";
+  display: block;
+}
+
+.lead {
+  font: 1.25rem / 1.45 var(--font-heading);
+}
+
+.how,
+small {
+  color: var(--dim);
+}
+
+.voices {
+  display: grid;
+  grid-template-columns: 1fr 1fr;
+  gap: 0.5rem;
+}
+
+.sample {
+  display: flex;
+  align-items: center;
+  justify-content: start;
+  gap: 0.7rem;
+  padding: 0.55rem 0.8rem;
+  border: 1px solid color-mix(in srgb, currentColor 25%, transparent);
+  border-radius: 0.7rem;
+  background: color-mix(in srgb, currentColor 5%, var(--night));
+}
+
+.sample:hover {
+  border-color: currentColor;
+}
+
+.sample small {
+  display: block;
+}
+
+.knock { color: #ffb055; }
+.hiss { color: #6fe08a; }
+.chirp { color: #7fd8ff; }
+.thud { color: #b08ae0; }
+
+.row {
+  --gap: 1rem;
+}
+
+.primary {
+  padding: 0.75rem 2rem;
+  font-size: 1.1rem;
+}
+
+@media (width < 40rem), (height < 34rem) {
+  .title {
+    gap: 1rem;
+    padding: 1.25rem;
+  }
+
+  h1 {
+    font-size: 2.4rem;
+  }
+
+  .lead {
+    font-size: 1.05rem;
+  }
+}
+
+/* On a phone the words go at the top, and leave her in view below them. */
+@media (width < 40rem) {
+  .title {
+    grid-template-rows: auto auto 1fr auto auto;
+    align-items: start;
+    background: linear-gradient(#050404e0 30%, transparent 48% 72%, #050404e0 85%);
+  }
+}

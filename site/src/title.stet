@@ -1,0 +1,40 @@
+// The first screen, which teaches the sounds and the controls.
+import icons { Icon }
+import ./game
+import ./sound/soundtrack
+import ./things { Kind }
+
+pub view Title() {
+  <section class="title">
+    <h1>"Clicks " <i>"in the"</i> " Flooded Forest"</h1>
+    <p class="lead">
+      "The Amazon has risen into the trees, and the water is too dark to see through. Find the main river by ear."
+    </p>
+    <div class="voices" role="group" aria-label="Hear each echo">
+      <Sample kind={:trunk} name="Trunks knock" advice="Go around"/>
+      <Sample kind={:leaf} name="Leaves hiss" advice="Push through"/>
+      <Sample kind={:fish} name="Fish chirp" advice="Give chase"/>
+      <Sample kind={:bank} name="Mud thuds" advice="Turn back"/>
+    </div>
+    <p class="how">
+      "Swim with "
+      <kbd>"W"</kbd> <kbd>"A"</kbd> <kbd>"S"</kbd> <kbd>"D"</kbd>
+      " or the arrow keys, and turn her head with the pointer."
+    </p>
+    <div class="row">
+      <button class="primary" autofocus on.click={game.dive()}>"Dive in"</button>
+      <small><Icon name={icons.headphones}/>" Best with headphones"</small>
+    </div>
+  </section>
+}
+
+view Sample(kind: Kind, name: Str, advice: Str) {
+  <button
+    class="plain sample {kind.voice.name}"
+    aria-label={name}
+    on.click={soundtrack.demonstrate(kind)}
+  >
+    <Icon name={icons.volume_2}/>
+    <span>{name} <small>{advice}</small></span>
+  </button>
+}
