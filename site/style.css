@@ -40,6 +40,8 @@ main {
 
 h1,
 h2 {
+  font-family: var(--font-heading);
+  font-size: 1.75rem;
   font-weight: 400;
   letter-spacing: -0.01em;
 }

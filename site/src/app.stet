@@ -1,6 +1,9 @@
 // Swim a river dolphin through a flooded forest, by ear.
+import ./commands
 import ./game
+import ./hud { Hud }
 import ./input
+import ./pause { PauseMenu }
 import ./sound/speaker { Speaker, WebAudio }
 import ./title { Title }
 import ./water { Water }
@@ -8,12 +11,15 @@ import ./water { Water }
 with Speaker = WebAudio {}
 
 view Page() {
-  <main
-    class="dark"
-    on.keydown={if game.phase == :swimming { input.press(event) }}
-    on.keyup={input.release(event)}
-  >
+  <main class="dark" on.keydown={press(event)} on.keyup={input.release(event)}>
     <Water/>
-    if game.phase == :title { <Title/> }
+    if game.phase == :title { <Title/> } else { <Hud/> }
+    if game.phase == :paused { <PauseMenu/> }
   </main>
+}
+
+fn press(event: KeyEvent) {
+  if game.phase != :swimming { return }
+  input.press(event)
+  commands.press(event)
 }

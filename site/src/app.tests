@@ -1,11 +1,16 @@
 import test_tabs { BrowserTab, css, open_tab, wait }
 import ./sound/mix { Clip }
 
+with test_tabs, Speaker = SilentSpeaker {}
+
 type SilentSpeaker {}
 
 SilentSpeaker is Speaker {
   fn turn_on(self) {}
   fn play(self, _clip: Clip) {}
+  fn hold(self) {}
+  fn drop_clips(self) {}
+  fn set_muted(self, _is_muted: Bool) {}
   fn place_river(self, _level: F64, _side: F64) {}
 }
 
@@ -16,7 +21,7 @@ fn dive() -> BrowserTab {
   tab
 }
 
-test "the beam swings to the side that the pointer is on" with test_tabs {
+test "the beam swings to the side that the pointer is on" {
   tab = dive()
   water = css("#water")
   wait(1s)
@@ -28,7 +33,7 @@ test "the beam swings to the side that the pointer is on" with test_tabs {
   expect tab.color_at(water, 840.0, 600.0).a < tab.color_at(water, 440.0, 600.0).a
 }
 
-test "the title is silent until a sample is asked for" with test_tabs, Speaker = SilentSpeaker {} {
+test "the title is silent until a sample is asked for" {
   tab = open_tab("/")
   wait(1s)
   expect Speaker.play.calls.is_empty()
@@ -38,11 +43,87 @@ test "the title is silent until a sample is asked for" with test_tabs, Speaker =
   expect Speaker.play.calls[0].args.clip != Speaker.play.calls[1].args.clip
 }
 
-test "when she looks to the right, the river is in her left ear"
-    with test_tabs, Speaker = SilentSpeaker {} {
+test "when she looks to the right, the river is in her left ear" {
   tab = dive()
   tab.key_down("e")
   wait(1200ms)
   expect Speaker.play.calls.size == 3
   expect Speaker.place_river.calls[2].args.side < -0.7
+}
+
+fn river(tab: BrowserTab) -> Text { tab.texts(css(".river")).join("") }
+
+fn clips_in(time: Duration) -> Int {
+  before = Speaker.play.calls.size
+  wait(time)
+  Speaker.play.calls.size - before
+}
+
+test "a held key swims her toward the river" {
+  tab = dive()
+  expect river(tab) == "83 m to the river"
+  tab.key_down(each("w", "up"))
+  wait(1s)
+  expect river(tab) == "82 m to the river"
+}
+
+test "the pace follows its keys and buttons, and Space buzzes only while it's held" {
+  tab = dive()
+  chosen = css(".paces [aria-pressed=true] b")
+  tab.press("1")
+  wait(1s)
+  expect tab.texts(chosen) == ["Slow"] and clips_in(1500ms) == 2
+  tab.click("Quick")
+  wait(1s)
+  expect tab.texts(chosen) == ["Quick"] and clips_in(1500ms) == 5
+  tab.press("2")
+  tab.key_down("space")
+  expect tab.texts(chosen) == ["Buzz"]
+  tab.key_up("space")
+  expect tab.texts(chosen) == ["Steady"]
+  expect tab.texts(css(".paces small")) == ["18 m", "12 m", "7 m", "4 m"]
+}
+
+test "a pause holds the swim and its sound, and lets go of the keys" {
+  tab = dive()
+  tab.key_down("w")
+  match each("escape", "button", "away") {
+    "escape" => tab.press("escape")
+    "button" => tab.click("Pause")
+    else => {
+      tab.hide()
+      tab.show()
+    }
+  }
+
+  expect Speaker.hold.calls.size == 1 and clips_in(1s) == 0
+  tab.click("Swim on")
+  expect Speaker.turn_on.calls.size == 2 and clips_in(1s) == 2
+  expect river(tab) == "83 m to the river"
+}
+
+test "starting over keeps the forest, and drops the echoes of the last swim" {
+  tab = dive()
+  tab.key_down("w")
+  wait(1s)
+  tab.press("escape")
+  tab.click("Start over")
+  expect river(tab) == "83 m to the river" and tab.address() == "/?forest=1"
+  expect Speaker.drop_clips.calls.size == 2
+  tab.press("escape")
+  tab.click("New forest")
+  expect tab.address() != "/?forest=1" and tab.address().starts_with("/?forest=")
+}
+
+test "a link with a bad forest number gets a good one" {
+  tab = open_tab("/?forest={each("0", "100000", "oak")}")
+  tab.click("Dive in")
+  expect 1 <= (tab.address().strip_prefix("/?forest=")?.to_int() else 0) <= 99_999
+}
+
+test "the sound can be turned off and on again" {
+  tab = dive()
+  tab.press("m")
+  tab.click("Unmute")
+  expect Speaker.set_muted.calls.map(call => call.args.is_muted) == [true, false]
 }

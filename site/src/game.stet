@@ -9,23 +9,59 @@ import ./sound/soundtrack
 import ./sound/speaker { Speaker }
 import ./swim { Swim }
 
-pub type Phase = title | swimming
+pub type Phase = title | swimming | paused
 
 pub var phase = Phase.title
 pub var swim = Swim(seed_in_address() else random_seed())
 pub var camera = Camera(@swim.dolphin, :steady)
+pub var is_muted = false
+var chosen_pace = Pace.steady
 
-pub live pace = if input.is_buzzing { Pace.buzz } else { Pace.steady }
+pub live pace = if input.is_buzzing { Pace.buzz } else { @chosen_pace }
 
 fn seed_in_address() -> Seed? { Seed.of(try (try router.query("forest")).to_int()) }
 fn random_seed() -> Seed { 1 + Random.below(99_999) }
 
-// Starts a fresh swim through the present forest.
+// Starts a fresh swim through the present forest, whose number goes in the address for sharing.
 pub fn dive() {
   @swim = Swim.through(@swim.forest)
-  @camera = Camera(@swim.dolphin, @pace)
+  @chosen_pace = :steady
+  @camera = Camera(@swim.dolphin, :steady)
+  router.replace("?forest={@swim.forest.seed}")
+  Speaker.drop_clips()
+  resume()
+}
+
+pub fn dive_into_new_forest() {
+  @swim = Swim(random_seed())
+  dive()
+}
+
+pub fn pause() {
+  if @phase != :swimming { return }
+  @phase = :paused
+  input.release_all()
+  Speaker.hold()
+}
+
+pub fn resume() {
   @phase = :swimming
   Speaker.turn_on()
+}
+
+// A key that's let go in another window is never reported, and she'd swim on by herself.
+task pause_when_away {
+  loop {
+    await Window.wait_for(["blur", "visibilitychange"])
+    pause()
+  }
+}
+
+pub fn choose_pace(choice: Pace) { @chosen_pace = choice }
+
+pub fn toggle_sound() {
+  @is_muted = not @is_muted
+  Speaker.set_muted(@is_muted)
 }
 
 pub fn advance(ms: u8, screen: Screen) {
@@ -34,6 +70,7 @@ pub fn advance(ms: u8, screen: Screen) {
     :title =>
       _ = @swim.advance(ms, Steering { look: (F64(@swim.sonar.now) / 900.0).sin() }, :steady)
     :swimming => play(ms, screen)
+    :paused => {}
   }
 }
 

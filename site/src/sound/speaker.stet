@@ -8,6 +8,11 @@ pub port Speaker {
   turn_on()
   play(clip: Clip)
 
+  // Holds every clip where it is, until the next `turn_on`.
+  hold()
+  drop_clips()
+  set_muted(is_muted: Bool)
+
   // `level` runs from 0 to 1, and `side` from -1 on her left to 1 on her right.
   place_river(level: F64, side: F64)
 }
@@ -15,6 +20,7 @@ pub port Speaker {
 type Rig {
   context: AudioContext,
   volume: GainNode,
+  clips: GainNode,
   river_level: GainNode,
   river_side: StereoPannerNode,
 }
@@ -26,11 +32,31 @@ pub data WebAudio {}
 pub WebAudio is Speaker {
   fn turn_on(self) { start() }
   fn play(self, clip: Clip) { play_clip(clip) }
+  fn hold(self) { set_running(false) }
+  fn drop_clips(self) { unplug_clips() }
+
+  fn set_muted(self, is_muted: Bool) {
+    set_volume(if is_muted { 0.0 } else { 1.0 })
+  }
+
   fn place_river(self, level: F64, side: F64) { move_river(level, side) }
 }
 
 fn start() {
   if @rig is none and window.supports("AudioContext") { @rig = Rig(AudioContext()) }
+  set_running(true)
+}
+
+// If the browser refuses, as it may with no speakers, she can still swim by the marks.
+action set_running(is_running: Bool) {
+  overlap if running
+
+  context = @rig?.context else return
+  if is_running {
+    await context.resume() catch _ {}
+  } else {
+    await context.suspend() catch _ {}
+  }
 }
 
 fn Rig.new(context: AudioContext) -> Rig {
@@ -49,7 +75,13 @@ fn Rig.new(context: AudioContext) -> Rig {
   river_side.connect(volume)
   volume.connect(context.destination)
   river.start()
-  Rig { context, volume, river_level, river_side }
+  Rig { context, volume, clips: input_to(volume), river_level, river_side }
+}
+
+fn input_to(volume: GainNode) -> GainNode {
+  input = GainNode(volume.context)
+  input.connect(volume)
+  input
 }
 
 fn buffer_of(clip: Clip) -> AudioBuffer {
@@ -66,7 +98,7 @@ fn buffer_of(clip: Clip) -> AudioBuffer {
 fn play_clip(clip: Clip) {
   if @rig is some(rig) {
     source = AudioBufferSourceNode(rig.context, buffer: buffer_of(clip))
-    source.connect(rig.volume)
+    source.connect(rig.clips)
     source.start()
   }
 }
@@ -75,5 +107,18 @@ fn move_river(level: F64, side: F64) {
   if @rig is some(rig) {
     rig.river_level.gain.set_target_at_time(0.4 * level, rig.context.current_time, 0.5)
     rig.river_side.pan.set_target_at_time(side, rig.context.current_time, 0.15)
+  }
+}
+
+fn unplug_clips() {
+  if edit @rig is some(rig) {
+    rig.clips.disconnect()
+    rig.clips = input_to(rig.volume)
+  }
+}
+
+fn set_volume(level: F64) {
+  if @rig is some(rig) {
+    rig.volume.gain.set_target_at_time(level, rig.context.current_time, 0.01)
   }
 }

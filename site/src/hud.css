@@ -1,0 +1,71 @@
+.hud {
+  position: absolute;
+  inset: 1rem 1.25rem;
+  display: grid;
+  grid-template: auto 1fr / 1fr auto 1fr;
+  align-items: center;
+  color: var(--dim);
+  pointer-events: none;
+  user-select: none;
+}
+
+button {
+  pointer-events: auto;
+}
+
+p {
+  display: flex;
+  align-items: center;
+  gap: 0.45rem;
+  margin: 0;
+}
+
+p b {
+  color: var(--ink);
+  font: 1.4rem var(--font-heading);
+  font-variant-numeric: lining-nums tabular-nums;
+}
+
+.compass {
+  display: grid;
+  color: var(--pink);
+  font-size: 1.25rem;
+}
+
+.buttons {
+  justify-self: end;
+}
+
+.paces {
+  grid-column: 1 / -1;
+  place-self: end;
+  display: grid;
+  gap: 0.15rem;
+}
+
+.paces button {
+  display: flex;
+  align-items: center;
+  gap: 0.6rem;
+  padding: 0.5rem 0.7rem;
+  border-radius: 0.6rem;
+}
+
+.paces button:hover,
+.paces button[aria-pressed="true"] {
+  color: var(--pink);
+}
+
+.paces button[aria-pressed="true"] {
+  background: #f7aab822;
+}
+
+.paces b {
+  flex: 1;
+  font-weight: 500;
+}
+
+.paces > span {
+  padding: 0.3rem 0.7rem;
+  font-size: 0.8rem;
+}

@@ -1,0 +1,60 @@
+// The figures and buttons round the edge of the water.
+import icons { Icon }
+import widgets/tooltips { Tooltips }
+import ./clicks { Pace }
+import ./game
+
+pub view Hud() {
+  live meters = game.swim.meters_to_river()
+  live caught = game.swim.journal.catches.size
+  live compass = (-game.camera.heading).to_degrees().round()
+  live sound_label = if game.is_muted { "Unmute" } else { "Mute" }
+
+  <div class="hud">
+    <p class="caught"><Icon name={icons.fish_symbol}/> <b>{@caught}</b> " caught"</p>
+    <p class="river">
+      <span class="compass" style.rotate="{@compass}deg"><Icon name={icons.navigation_2}/></span>
+      <b>"{@meters} m"</b> " to the river"
+    </p>
+    <div class="buttons">
+      <button
+        class="ghost icon"
+        aria-label={@sound_label}
+        data-tip={@sound_label}
+        data-tip-keys="M"
+        on.click={game.toggle_sound()}
+      >
+        <Icon name={if game.is_muted { icons.volume_x } else { icons.volume_2 }}/>
+      </button>
+      <button
+        class="ghost icon"
+        aria-label="Pause"
+        data-tip="Pause"
+        data-tip-keys="Esc"
+        on.click={game.pause()}
+      >
+        <Icon name={icons.pause}/>
+      </button>
+    </div>
+    <Paces/>
+  </div>
+  <Tooltips/>
+}
+
+view Paces() {
+  <div class="paces" role="group" aria-label="How fast she clicks, and how far she hears">
+    <span class="wide-only">"Click rate and reach"</span>
+    for pace in Pace.all {
+      <button
+        class="plain"
+        aria-label={pace.label}
+        aria-pressed={pace == game.pace}
+        on.click={game.choose_pace(pace)}
+      >
+        <kbd>{Int(pace) + 1}</kbd>
+        <b>{pace.label}</b>
+        <small>"{pace.reach / 100} m"</small>
+      </button>
+    }
+  </div>
+}
