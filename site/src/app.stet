@@ -1,4 +1,5 @@
 // Swim a river dolphin through a flooded forest, by ear.
+import ./arrival { Arrival }
 import ./commands
 import ./game
 import ./hud { Hud }
@@ -13,7 +14,11 @@ with Speaker = WebAudio {}
 view Page() {
   <main class="dark" on.keydown={press(event)} on.keyup={input.release(event)}>
     <Water/>
-    if game.phase == :title { <Title/> } else { <Hud/> }
+    match game.phase {
+      :title => <Title/>
+      :swimming | :paused => <Hud/>
+      :arrived => <Arrival/>
+    }
     if game.phase == :paused { <PauseMenu/> }
   </main>
 }

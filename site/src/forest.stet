@@ -39,7 +39,7 @@ pub fn Forest.new(seed: Seed) -> Forest {
   forest
 }
 
-fn between(edit rng: Rng, low: F64, high: F64) -> F64 { low + (high - low) * rng.float() }
+pub fn between(edit rng: Rng, low: F64, high: F64) -> F64 { low + (high - low) * rng.float() }
 
 fn anywhere(edit rng: Rng) -> Vector {
   Vector { x: between(edit rng, 200.0, length - 150.0), y: between(edit rng, 0.0, width) }

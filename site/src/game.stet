@@ -9,7 +9,7 @@ import ./sound/soundtrack
 import ./sound/speaker { Speaker }
 import ./swim { Swim }
 
-pub type Phase = title | swimming | paused
+pub type Phase = title | swimming | paused | arrived
 
 pub var phase = Phase.title
 pub var swim = Swim(seed_in_address() else random_seed())
@@ -70,7 +70,7 @@ pub fn advance(ms: u8, screen: Screen) {
     :title =>
       _ = @swim.advance(ms, Steering { look: (F64(@swim.sonar.now) / 900.0).sin() }, :steady)
     :swimming => play(ms, screen)
-    :paused => {}
+    :paused | :arrived => {}
   }
 }
 
@@ -80,4 +80,9 @@ fn play(ms: u8, screen: Screen) {
   for event in events { soundtrack.play(event, @swim) }
 
   @camera.follow(@swim.dolphin, @pace, F64(ms) / 1000.0)
+  if @swim.has_arrived() {
+    @phase = :arrived
+    input.release_all()
+    soundtrack.celebrate()
+  }
 }

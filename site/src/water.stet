@@ -31,11 +31,15 @@ fn animate(canvas: HTMLCanvasElement) {
     // A hidden tab gets no frames, so a long gap counts as a short one.
     game.advance(u8((now - last_frame).to_int_clamped(0, 100)), screen)
     last_frame = now
-    fit(pen, screen.size)
-    path = game.swim.journal.path
-    wake = path[max(path.size - wake_size, 0)..]
-    dark_water.paint(pen, screen, game.camera, game.swim.dolphin, wake, game.swim.sonar)
+    if game.phase != :arrived { paint(pen, screen) }
   }
+}
+
+fn paint(pen: Pen, screen: Screen) {
+  fit(pen, screen.size)
+  path = game.swim.journal.path
+  wake = path[max(path.size - wake_size, 0)..]
+  dark_water.paint(pen, screen, game.camera, game.swim.dolphin, wake, game.swim.sonar)
 }
 
 fn fit(pen: Pen, size: Vector) {

@@ -35,3 +35,8 @@ pub fn demonstrate(kind: Kind) {
   Speaker.turn_on()
   Speaker.play(mix.click_with(click.echoes(things), @orchestra))
 }
+
+pub fn celebrate() {
+  Speaker.play(Clip.centered(synth.sunrise()))
+  Speaker.place_river(0.0, 0.0)
+}

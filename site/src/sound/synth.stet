@@ -108,3 +108,16 @@ pub fn gulp() -> List<F32> { wave(400, t => bubble(420.0, t) + bubble(630.0, t -
 fn bubble(hertz: F64, time: F64) -> F64 {
   0.25 * strike(time, 0.004, 0.045) * sine(hertz * (1.0 + 5.0 * time), time)
 }
+
+// A slow, rising chord, in the same key as the trees.
+pub fn sunrise() -> List<F32> {
+  notes = [196.0, 261.6, 392.0, 523.3, 587.3, 659.3, 784.0]
+  wave(5000, t => {
+    var level = 0.0
+    for i, hertz in notes {
+      level += 0.09 * strike(t - 0.24 * F64(i), 0.02, 1.2) * sine(hertz, t)
+    }
+
+    level * min(5.0 - t, 1.0)
+  })
+}

@@ -1,0 +1,61 @@
+// The map of the forest, with the path that she took.
+import browser
+import extra/zoomable { Zoomable }
+import ./forest
+import ./game
+import ./paint/daylight { corner, size }
+import ./vector
+
+const pixels_across = 3960
+const pixels_down = 1800
+
+pub view ForestMap() {
+  // The map opens close up on her, turned as the water was, and map.css then pulls it back.
+  live across = (game.swim.dolphin.position.x - corner.x) / size.x * 100.0
+  live down = (game.swim.dolphin.position.y - corner.y) / size.y * 100.0
+  live turn = vector.turn_between(0.0, game.camera.rotation())
+
+  <div class="frame">
+    <Zoomable label="Map of the forest" most={5.0} wheel_zooms>
+      <div class="paper">
+        <div
+          class="layers"
+          style.transform-origin="{@across}% {@down}%"
+          style.transform="translate({50.0 - @across}%, {75.0 - @down}%) rotate({@turn}rad) scale(4)"
+        >
+          <canvas
+            id="forest"
+            width={pixels_across}
+            height={pixels_down}
+            on.mount={paint(element)}
+          ></canvas>
+          <Route/>
+        </div>
+      </div>
+    </Zoomable>
+  </div>
+}
+
+fn paint(canvas: HTMLCanvasElement) {
+  pen = canvas.get_context("2d") else return
+  scale = F64(pixels_across) / size.x
+  pen.set_transform(scale, 0, 0, scale, -corner.x * scale, -corner.y * scale)
+  daylight.paint(pen, game.swim)
+}
+
+view Route() {
+  live points =
+    game.swim.journal.path.map(point => "{point.x.to_fixed(0)},{point.y.to_fixed(0)}").join(" ")
+
+  <svg viewBox="{corner.x} {corner.y} {size.x} {size.y}" role="img" aria-label="Her path">
+    <polyline class="glow" points={@points} pathLength="1"/>
+    <polyline class="path" points={@points} pathLength="1"/>
+    <circle class="start" cx={forest.start.x} cy={forest.start.y} r="50"/>
+    for i, place in game.swim.journal.bumps key i {
+      <circle class="bump" cx={place.x} cy={place.y} r="30"/>
+    }
+    for i, place in game.swim.journal.catches key i {
+      <circle class="catch" cx={place.x} cy={place.y} r="60"/>
+    }
+  </svg>
+}
