@@ -49,3 +49,7 @@ h2 {
 kbd + kbd {
   margin-left: 0.15rem;
 }
+
+.toasts {
+  --toasts-inset: 4rem auto auto 1rem;
+}

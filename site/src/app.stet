@@ -1,4 +1,5 @@
 // Swim a river dolphin through a flooded forest, by ear.
+import widgets/toasts { ToastList }
 import ./arrival { Arrival }
 import ./commands
 import ./game
@@ -20,6 +21,7 @@ view Page() {
       :arrived => <Arrival/>
     }
     if game.phase == :paused { <PauseMenu/> }
+    <ToastList/>
   </main>
 }
 

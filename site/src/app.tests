@@ -1,28 +1,7 @@
-import test_tabs { BrowserTab, css, open_tab, wait }
-import ./dolphin { Steering }
-import ./pilot
-import ./sound/mix { Clip }
-import ./swim { Swim }
+import test_tabs { css, open_tab, wait }
+import ./player { SilentSpeaker, dive, river }
 
 with test_tabs, Speaker = SilentSpeaker {}
-
-type SilentSpeaker {}
-
-SilentSpeaker is Speaker {
-  fn turn_on(self) {}
-  fn play(self, _clip: Clip) {}
-  fn hold(self) {}
-  fn drop_clips(self) {}
-  fn set_muted(self, _is_muted: Bool) {}
-  fn place_river(self, _level: F64, _side: F64) {}
-}
-
-fn dive() -> BrowserTab {
-  tab = open_tab("/?forest=1")
-  tab.set_frame_rate(20)
-  tab.click("Dive in")
-  tab
-}
 
 test "the beam swings to the side that the pointer is on" {
   tab = dive()
@@ -53,8 +32,6 @@ test "when she looks to the right, the river is in her left ear" {
   expect Speaker.play.calls.size == 3
   expect Speaker.place_river.calls[2].args.side < -0.7
 }
-
-fn river(tab: BrowserTab) -> Text { tab.texts(css(".river")).join("") }
 
 fn clips_in(time: Duration) -> Int {
   before = Speaker.play.calls.size
@@ -129,50 +106,4 @@ test "the sound can be turned off and on again" {
   tab.press("m")
   tab.click("Unmute")
   expect Speaker.set_muted.calls.map(call => call.args.is_muted) == [true, false]
-}
-
-fn keys_for(steering: Steering) -> List<Text> {
-  var keys = List<Text>()
-  if steering.thrust > 0.0 { keys.push("w") }
-  if steering.turn != 0.0 {
-    keys.push(if steering.turn > 0.0 { "d" } else { "a" })
-  }
-
-  keys
-}
-
-// The pilot swims a twin of the page's swim, and presses the same keys on the page, frame by frame.
-fn swim_to_the_river() -> (BrowserTab, Swim) {
-  tab = open_tab("/?forest=1")
-  tab.set_frame_rate(10)
-  wait(250ms)
-  tab.press("enter")
-  var twin = Swim(1), held = List<Text>()
-  while not twin.has_arrived() {
-    steering = pilot.follow_channel(twin)
-    keys = keys_for(steering)
-    for key in held {
-      if not keys.has(key) { tab.key_up(key) }
-    }
-
-    for key in keys {
-      if not held.has(key) { tab.key_down(key) }
-    }
-
-    held = keys
-    _ = twin.advance(100, steering, :steady)
-    wait(100ms)
-  }
-
-  (tab, twin)
-}
-
-test "reaching the river reveals the forest and her path" {
-  set_time_limit(5m)
-  (tab, twin) = swim_to_the_river()
-  expect tab.is_visible("She found the river") and tab.bounding_box(css(".frame")).height > 550.0
-  points = twin.journal.path.map(point => "{point.x.to_fixed(0)},{point.y.to_fixed(0)}")
-  expect tab.attribute(css(".path"), "points") == points.join(" ")
-  tab.click("Swim it again")
-  expect river(tab) == "83 m to the river" and not tab.is_visible(css("#forest"))
 }

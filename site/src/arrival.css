@@ -34,3 +34,25 @@ h1 {
   place-items: center;
   container-type: size;
 }
+
+dl {
+  display: flex;
+  flex-wrap: wrap;
+  gap: 0.4rem 2rem;
+  margin: 0;
+}
+
+dt {
+  color: var(--dim);
+  font-weight: 400;
+}
+
+dd {
+  margin: 0;
+  font: 1.5rem var(--font-heading);
+}
+
+/* Three of the figures double as the map's legend. */
+.swum dt::before { content: "━ " / ""; color: #ffb3c4; }
+.fish dt::before { content: "◯ " / ""; color: #7fd8ff; }
+.bumps dt::before { content: "◉ " / ""; color: #f0604f; }

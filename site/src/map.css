@@ -9,6 +9,7 @@
   position: relative;
   width: var(--map-width);
   aspect-ratio: 2.2;
+  background: #030303;
 }
 
 .layers,
@@ -24,10 +25,18 @@ svg {
   animation: pull-back 4s 0.9s ease-in-out forwards;
 }
 
+canvas {
+  transition: opacity 0.8s;
+}
+
+.faded {
+  opacity: 0;
+}
+
 polyline {
   fill: none;
   stroke: #ffb3c4;
-  stroke-width: 20;
+  stroke-width: 15;
   stroke-linejoin: round;
   stroke-dasharray: 1;
   animation: thread 4.5s 3s ease-in-out backwards;

@@ -4,12 +4,18 @@ import extra/zoomable { Zoomable }
 import ./forest
 import ./game
 import ./paint/daylight { corner, size }
+import ./paint/marks
 import ./vector
 
 const pixels_across = 3960
 const pixels_down = 1800
 
-pub view ForestMap() {
+pub table Layer | label: Str {
+  forest        | "The forest"
+  heard         | "What she heard"
+}
+
+pub view ForestMap(shown: Layer) {
   // The map opens close up on her, turned as the water was, and map.css then pulls it back.
   live across = (game.swim.dolphin.position.x - corner.x) / size.x * 100.0
   live down = (game.swim.dolphin.position.y - corner.y) / size.y * 100.0
@@ -23,12 +29,15 @@ pub view ForestMap() {
           style.transform-origin="{@across}% {@down}%"
           style.transform="translate({50.0 - @across}%, {75.0 - @down}%) rotate({@turn}rad) scale(4)"
         >
-          <canvas
-            id="forest"
-            width={pixels_across}
-            height={pixels_down}
-            on.mount={paint(element)}
-          ></canvas>
+          for layer in Layer.all {
+            <canvas
+              id={layer.name}
+              class.faded={layer != shown}
+              width={pixels_across}
+              height={pixels_down}
+              on.mount={paint(element, layer)}
+            ></canvas>
+          }
           <Route/>
         </div>
       </div>
@@ -36,11 +45,14 @@ pub view ForestMap() {
   </div>
 }
 
-fn paint(canvas: HTMLCanvasElement) {
+fn paint(canvas: HTMLCanvasElement, layer: Layer) {
   pen = canvas.get_context("2d") else return
   scale = F64(pixels_across) / size.x
   pen.set_transform(scale, 0, 0, scale, -corner.x * scale, -corner.y * scale)
-  daylight.paint(pen, game.swim)
+  match layer {
+    :forest => daylight.paint(pen, game.swim)
+    :heard => for _, mark in game.swim.journal.marks { marks.paint_remembered(pen, mark) }
+  }
 }
 
 view Route() {

@@ -1,24 +1,16 @@
 // Paints what she knows as she swims: herself, her click and its marks. It's never given the
 // forest, and a Sonar keeps its unheard echoes private.
 import browser
-import math { pi }
 import ../camera { Camera, Screen }
 import ../clicks { Click, half_beam, sound_speed, to_radians }
 import ../dolphin { Dolphin }
-import ../sonar { Mark, Sonar, mark_life_ms }
-import ../things { Voice }
+import ../sonar { Sonar }
 import ../vector { Vector, polar }
 import ./boto
-import ./pen { Pen, fill_disc, fill_glow, fill_oval, stroke_line, stroke_ring, trace_line }
+import ./marks
+import ./pen { Pen, fill_disc, fill_glow, trace_line }
 
 const sound_rgb = "255 190 170"
-
-table color_of(voice: Voice) -> Str {
-  :knock => "#ffb055"
-  :hiss  => "#6fe08a"
-  :chirp => "#7fd8ff"
-  :thud  => "#b08ae0"
-}
 
 // `wake` is the last stretch of her path.
 pub fn paint(
@@ -43,7 +35,7 @@ pub fn paint(
   }
 
   paint_wake(pen, wake)
-  for mark in sonar.marks { paint_mark(pen, mark, F64(sonar.now - mark.heard_at())) }
+  for mark in sonar.marks { marks.paint(pen, mark, F64(sonar.now - mark.heard_at())) }
 
   pen.global_alpha = 1
   boto.paint(pen, dolphin)
@@ -95,51 +87,4 @@ fn paint_wake(pen: Pen, wake: [Vector]) {
     pen.global_alpha = 0.25 * F64(i) / F64(wake.size)
     fill_disc(pen, point, 2.0)
   }
-}
-
-// A mark flares as it's heard and then fades. It's about as wide as its ray, so a far or a slow
-// click leaves a coarse one, and each voice has its own shape as well as its own color.
-fn paint_mark(pen: Pen, mark: Mark, age_ms: F64) {
-  position = mark.position()
-  flare = (-age_ms / 260.0).exp()
-  strength = 0.6 * (1.0 - age_ms / F64(mark_life_ms)) + 0.4 * flare
-  size = 2.0 + F64(mark.distance) * to_radians(mark.click.pace.ray_spacing) * 0.5
-  across = to_radians(Int(mark.click.facing) + mark.bearing) + pi / 2.0
-  pen.fill_style = color_of(mark.voice)
-  if flare > 0.08 { paint_flare(pen, mark, size, flare) }
-  pen.global_alpha = strength
-  match mark.voice {
-    :knock => fill_oval(pen, position, size, 0.8 + size * 0.3, across)
-    :thud => fill_oval(pen, position, size * 1.2, 1.2 + size * 0.45, across)
-    :hiss => fill_oval(
-      pen,
-      position,
-      1.5 + size * 0.7,
-      0.6 + size * 0.26,
-      F64(mark.distance + mark.bearing),
-    )
-    :chirp => paint_chirp(pen, position, strength, flare)
-  }
-}
-
-// A new mark has a halo, and a thread that leads back to where she heard it from.
-fn paint_flare(pen: Pen, mark: Mark, size: F64, flare: F64) {
-  position = mark.position()
-  pen.global_alpha = 0.055 * flare
-  for share in [1.7, 2.7] { fill_disc(pen, position, size * share) }
-
-  pen.global_alpha = 0.013 * min(size, 10.0) * flare
-  pen.stroke_style = color_of(mark.voice)
-  pen.line_width = size * 0.25
-  stroke_line(pen, [mark.click.origin.vector(), position])
-}
-
-// A fish soon moves on, so its mark dims sooner than the others.
-fn paint_chirp(pen: Pen, position: Vector, strength: F64, flare: F64) {
-  pen.global_alpha = strength * strength
-  fill_disc(pen, position, 3.0 + 5.0 * flare)
-  pen.global_alpha = 0.7 * flare
-  pen.stroke_style = color_of(:chirp)
-  pen.line_width = 1.5
-  stroke_ring(pen, position, 42.0 - 34.0 * flare)
 }
