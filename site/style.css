@@ -53,3 +53,8 @@ kbd + kbd {
 .toasts {
   --toasts-inset: 4rem auto auto 1rem;
 }
+
+.toast {
+  background: #14100ce0;
+  font: italic 1.05rem / 1.35 var(--font-heading);
+}

@@ -107,3 +107,12 @@ test "the sound can be turned off and on again" {
   tab.click("Unmute")
   expect Speaker.set_muted.calls.map(call => call.args.is_muted) == [true, false]
 }
+
+test "the first hint shows as she dives, and swimming blindly ahead ends in a bump" {
+  set_time_limit(2m)
+  tab = dive()
+  expect tab.has_text(css(".toast"), "Swing her head") and tab.count(css(".bumping")) == 0
+  tab.key_down("w")
+  wait(7s)
+  expect tab.count(css(".bumping")) == 1
+}

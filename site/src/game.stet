@@ -1,9 +1,11 @@
 // The page's state: the swim that's under way, and the view of it.
 import router
+import widgets/toasts
 import ./camera { Camera, Screen }
 import ./clicks { Pace }
 import ./dolphin { Steering }
 import ./forest { Seed }
+import ./hints { Guide, hint_ms }
 import ./input
 import ./sound/soundtrack
 import ./sound/speaker { Speaker }
@@ -16,6 +18,7 @@ pub var swim = Swim(seed_in_address() else random_seed())
 pub var camera = Camera(@swim.dolphin, :steady)
 pub var is_muted = false
 var chosen_pace = Pace.steady
+var guide = Guide {}
 
 pub live pace = if input.is_buzzing { Pace.buzz } else { @chosen_pace }
 
@@ -80,9 +83,15 @@ fn play(ms: u8, screen: Screen) {
   for event in events { soundtrack.play(event, @swim) }
 
   @camera.follow(@swim.dolphin, @pace, F64(ms) / 1000.0)
-  if @swim.has_arrived() {
-    @phase = :arrived
-    input.release_all()
-    soundtrack.celebrate()
+  if @guide.next_hint(@swim, ms) is some(hint) {
+    toasts.show(hint.text, duration: Duration.from_ms(hint_ms))
   }
+
+  if @swim.has_arrived() { arrive() }
+}
+
+fn arrive() {
+  @phase = :arrived
+  input.release_all()
+  soundtrack.celebrate()
 }

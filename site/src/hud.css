@@ -69,3 +69,18 @@ p b {
   padding: 0.3rem 0.7rem;
   font-size: 0.8rem;
 }
+
+.glow {
+  position: absolute;
+  inset: 0;
+  opacity: 0;
+  pointer-events: none;
+  animation: glow 0.9s ease-out;
+}
+
+.catching { background: radial-gradient(transparent 45%, #7fd8ff38); }
+.bumping { background: radial-gradient(transparent 45%, #d2402f38); }
+
+@keyframes glow {
+  from { opacity: 1; }
+}

@@ -7,9 +7,13 @@ import ./game
 pub view Hud() {
   live meters = game.swim.meters_to_river()
   live caught = game.swim.journal.catches.size
+  live bumps = game.swim.journal.bumps.size
   live compass = (-game.camera.heading).to_degrees().round()
   live sound_label = if game.is_muted { "Unmute" } else { "Mute" }
 
+  // A new key replaces the element, which plays its glow again.
+  if @caught > 0 { <div class="glow catching" key={@caught}></div> }
+  if @bumps > 0 { <div class="glow bumping" key={@bumps}></div> }
   <div class="hud">
     <p class="caught"><Icon name={icons.fish_symbol}/> <b>{@caught}</b> " caught"</p>
     <p class="river">

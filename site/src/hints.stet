@@ -1,0 +1,38 @@
+// Advice that's given once, when it first becomes useful. It only goes by what she has heard or
+// felt.
+import ./swim { Swim }
+import ./things { Voice }
+
+// This is also how long a hint shows, so that there's only one at a time.
+pub const hint_ms = 7000
+
+pub table Hint | text: Str {
+  look         | "Swing her head from side to side. She only hears what she points at."
+  fish         | "That chirp is a fish. Touch it with her beak to catch it."
+  leaves       | "That hiss is only leaves. She can push through them, but they hide what's behind."
+  bump         | "In a tight spot, click faster. She won't hear as far, but she'll hear every root."
+}
+
+pub data Guide { given: List<Hint> = [], quiet_ms: Int = 0 }
+
+pub fn Guide.next_hint(edit self, swim: Swim, ms: u8) -> Hint? {
+  @quiet_ms = max(@quiet_ms - ms, 0)
+  if @quiet_ms > 0 { return none }
+  due = try Hint.all.first_where(hint => not @given.has(hint) and is_useful(hint, swim))
+  @given.push(due)
+  @quiet_ms = hint_ms
+  due
+}
+
+fn is_useful(hint: Hint, swim: Swim) -> Bool {
+  match hint {
+    :look => true
+    :fish => has_just_heard(swim, :chirp)
+    :leaves => has_just_heard(swim, :hiss)
+    :bump => not swim.journal.bumps.is_empty()
+  }
+}
+
+fn has_just_heard(swim: Swim, voice: Voice) -> Bool {
+  swim.sonar.marks.any(mark => mark.voice == voice and mark.click == swim.sonar.click)
+}

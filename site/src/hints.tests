@@ -1,0 +1,18 @@
+import ./dolphin { Steering }
+import ./forest { Forest }
+import ./things { Thing }
+import ./vector { Vector }
+
+test "hints come once, one at a time, and don't give away a fish that she hasn't heard" {
+  leaf = Thing(:leaf, forest.start + Vector { x: 300.0 }, 15.0)
+  behind = forest.start - Vector { x: 500.0 }
+  var swim = Swim.through(Forest { seed: 1, things: [leaf], channels: [], pools: [behind] })
+  var guide = Guide {}, given = List<(Hint, Int)>()
+  for _ in 0..300 {
+    _ = swim.advance(100, Steering {}, :steady)
+    if guide.next_hint(swim, 100) is some(hint) { given.push((hint, swim.sonar.now)) }
+  }
+
+  // The first hint ends at 7100, just as a click leaves, and its hiss takes a little over 100 ms.
+  expect given == [(:look, 100), (:leaves, 7300)]
+}
