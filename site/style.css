@@ -58,3 +58,11 @@ kbd + kbd {
   background: #14100ce0;
   font: italic 1.05rem / 1.35 var(--font-heading);
 }
+
+@media (pointer: coarse) {
+  .for-keys { display: none; }
+}
+
+@media not (pointer: coarse) {
+  .for-touch { display: none; }
+}

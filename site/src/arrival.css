@@ -56,3 +56,29 @@ dd {
 .swum dt::before { content: "━ " / ""; color: #ffb3c4; }
 .fish dt::before { content: "◯ " / ""; color: #7fd8ff; }
 .bumps dt::before { content: "◉ " / ""; color: #f0604f; }
+
+@media (width < 40rem), (height < 34rem) {
+  .arrival {
+    padding: 0.75rem 1rem;
+  }
+
+  h1 {
+    font-size: 1.6rem;
+  }
+
+  dl {
+    column-gap: 1.25rem;
+  }
+
+  dd {
+    font-size: 1.15rem;
+  }
+}
+
+@media (width < 40rem) {
+  dl {
+    display: grid;
+    grid-template-columns: repeat(3, 1fr);
+    width: 100%;
+  }
+}

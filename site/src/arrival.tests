@@ -102,6 +102,10 @@ test "reaching the river reveals the forest, her path and what she heard" {
   check_route(tab, twin)
   check_figures(tab, twin)
   check_layers(tab, twin)
+  tab.resize(390, 760)
+  upright = tab.bounding_box(css(".paper"))
+  expect upright.height > 400.0 and upright.width < 390.0
+  expect not tab.overflows_horizontally(css(".arrival"))
   tab.click("Share this forest")
   expect (tab.copied() else "").ends_with("/?forest=1")
 

@@ -3,6 +3,7 @@ import icons { Icon }
 import widgets/tooltips { Tooltips }
 import ./clicks { Pace }
 import ./game
+import ./stick { Stick }
 
 pub view Hud() {
   live meters = game.swim.meters_to_river()
@@ -15,7 +16,9 @@ pub view Hud() {
   if @caught > 0 { <div class="glow catching" key={@caught}></div> }
   if @bumps > 0 { <div class="glow bumping" key={@bumps}></div> }
   <div class="hud">
-    <p class="caught"><Icon name={icons.fish_symbol}/> <b>{@caught}</b> " caught"</p>
+    <p class="caught">
+      <Icon name={icons.fish_symbol}/> <b>{@caught}</b> <span class="wide-only">" caught"</span>
+    </p>
     <p class="river">
       <span class="compass" style.rotate="{@compass}deg"><Icon name={icons.navigation_2}/></span>
       <b>"{@meters} m"</b> " to the river"
@@ -42,6 +45,7 @@ pub view Hud() {
     </div>
     <Paces/>
   </div>
+  <Stick/>
   <Tooltips/>
 }
 
@@ -55,7 +59,7 @@ view Paces() {
         aria-pressed={pace == game.pace}
         on.click={game.choose_pace(pace)}
       >
-        <kbd>{Int(pace) + 1}</kbd>
+        <kbd class="for-keys">{Int(pace) + 1}</kbd>
         <b>{pace.label}</b>
         <small>"{pace.reach / 100} m"</small>
       </button>

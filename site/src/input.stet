@@ -1,4 +1,4 @@
-// The keys that are held, and where the pointer is.
+// The keys that are held, and where the pointer and the thumb stick are.
 import ./dolphin { Steering, widest_look }
 import ./vector { Vector }
 
@@ -18,6 +18,7 @@ table control_of(code: Str) -> Control? {
 
 var held_keys = Map<Text, Control>()
 pub var pointer: Vector? = none
+pub var stick = Vector {}
 
 pub live is_buzzing = is_held(:buzz)
 
@@ -31,16 +32,28 @@ pub fn release(event: KeyEvent) {
   if @held_keys.swap_remove(event.code) is not none { event.prevent_default() }
 }
 
-pub fn release_all() { @held_keys = Map() }
+pub fn release_all() {
+  @held_keys = Map()
+  @stick = Vector {}
+}
+
+pub fn tilt_stick(tilt: Vector) {
+  @stick = Vector { x: tilt.x.clamp(-1.0, 1.0), y: tilt.y.clamp(-1.0, 1.0) }
+}
 
 pub fn point(event: PointerEvent) { @pointer = Vector { x: event.x, y: event.y } }
+
+// When a finger lifts, she looks straight ahead again.
+pub fn lift(event: PointerEvent) {
+  if event.touch { @pointer = none }
+}
 
 // `pointer_look` is where the pointer would turn her head, if no key overrides it.
 pub fn steering(pointer_look: F64) -> Steering {
   look = axis(:look_left, :look_right)
   Steering {
-    thrust: axis(:backward, :forward),
-    turn: axis(:left, :right),
+    thrust: (axis(:backward, :forward) - @stick.y).clamp(-1.0, 1.0),
+    turn: (axis(:left, :right) + @stick.x * @stick.x.abs()).clamp(-1.0, 1.0),
     look: if look == 0.0 { pointer_look } else { look * widest_look * 0.75 },
   }
 }

@@ -9,9 +9,11 @@
   position: relative;
   width: var(--map-width);
   aspect-ratio: 2.2;
+  overflow: hidden;
   background: #030303;
 }
 
+.upright,
 .layers,
 canvas,
 svg {
@@ -27,6 +29,11 @@ svg {
 
 canvas {
   transition: opacity 0.8s;
+}
+
+/* The river runs on past the map's edge, which shows while the map is turning. */
+#forest {
+  box-shadow: 0 0 0 30vmax #d29d61;
 }
 
 .faded {
@@ -67,8 +74,37 @@ polyline {
   to { transform: none; }
 }
 
+@keyframes pull-back-upright {
+  from { transform: scale(4); }
+  to { transform: none; }
+}
+
 @keyframes thread {
   from { stroke-dashoffset: 1; }
+}
+
+/* In a tall window the map stands on end, with the river at the top. */
+@container (aspect-ratio < 1) {
+  .frame {
+    --map-width: min(100cqw, 100cqh / 2.2);
+    width: 100cqw;
+  }
+
+  .paper {
+    aspect-ratio: 1 / 2.2;
+  }
+
+  .upright {
+    inset: 100% auto auto 0;
+    width: 220%;
+    height: var(--map-width);
+    transform-origin: 0 0;
+    rotate: -90deg;
+  }
+
+  .layers {
+    animation-name: pull-back-upright;
+  }
 }
 
 @media (prefers-reduced-motion: reduce) {

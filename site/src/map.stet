@@ -16,32 +16,34 @@ pub table Layer | label: Str {
 }
 
 pub view ForestMap(shown: Layer) {
+  <div class="frame">
+    <Zoomable label="Map of the forest" most={5.0} wheel_zooms>
+      <div class="paper"><div class="upright"><Layers shown={shown}/></div></div>
+    </Zoomable>
+  </div>
+}
+
+view Layers(shown: Layer) {
   // The map opens close up on her, turned as the water was, and map.css then pulls it back.
   live across = (game.swim.dolphin.position.x - corner.x) / size.x * 100.0
   live down = (game.swim.dolphin.position.y - corner.y) / size.y * 100.0
   live turn = vector.turn_between(0.0, game.camera.rotation())
 
-  <div class="frame">
-    <Zoomable label="Map of the forest" most={5.0} wheel_zooms>
-      <div class="paper">
-        <div
-          class="layers"
-          style.transform-origin="{@across}% {@down}%"
-          style.transform="translate({50.0 - @across}%, {75.0 - @down}%) rotate({@turn}rad) scale(4)"
-        >
-          for layer in Layer.all {
-            <canvas
-              id={layer.name}
-              class.faded={layer != shown}
-              width={pixels_across}
-              height={pixels_down}
-              on.mount={paint(element, layer)}
-            ></canvas>
-          }
-          <Route/>
-        </div>
-      </div>
-    </Zoomable>
+  <div
+    class="layers"
+    style.transform-origin="{@across}% {@down}%"
+    style.transform="translate({50.0 - @across}%, {75.0 - @down}%) rotate({@turn}rad) scale(4)"
+  >
+    for layer in Layer.all {
+      <canvas
+        id={layer.name}
+        class.faded={layer != shown}
+        width={pixels_across}
+        height={pixels_down}
+        on.mount={paint(element, layer)}
+      ></canvas>
+    }
+    <Route/>
   </div>
 }
 

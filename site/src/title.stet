@@ -16,7 +16,8 @@ pub view Title() {
       <Sample kind={:fish} name="Fish chirp" advice="Give chase"/>
       <Sample kind={:bank} name="Mud thuds" advice="Turn back"/>
     </div>
-    <p class="how">
+    <p class="how for-touch">"Swim with the stick, and touch the water to turn her head."</p>
+    <p class="how for-keys">
       "Swim with "
       <kbd>"W"</kbd> <kbd>"A"</kbd> <kbd>"S"</kbd> <kbd>"D"</kbd>
       " or the arrow keys, and turn her head with the pointer."
