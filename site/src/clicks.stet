@@ -52,7 +52,11 @@ pub fn Click.bearings(self) -> List<Bearing> {
 pub fn Click.ray(self, bearing: Bearing) -> Ray { Ray(@origin, to_radians(Int(@facing) + bearing)) }
 
 // The time that sound takes to go there and back, in milliseconds.
-pub fn round_trip(distance: Distance) -> Int { 2 * distance / sound_speed }
+pub fn round_trip(distance: Distance) -> Int {
+  claim result * sound_speed <= 2 * distance < (result + 1) * sound_speed
+
+  2 * distance / sound_speed
+}
 
 pub fn Echo.arrives_at(self) -> Int { @click.sent_at + round_trip(@distance) }
 
@@ -94,6 +98,7 @@ pub fn Click.echoes(self, things: [Thing]) -> List<Echo> {
   echoes
 }
 
+// Faster clicking gives finer detail over a shorter range.
 claim every a: Pace {
   every b: Pace {
     if a.interval_ms < b.interval_ms { a.reach < b.reach and a.ray_spacing < b.ray_spacing }

@@ -12,6 +12,9 @@ pub const mark_life_ms = 6000
 pub data Mark { click: Click, bearing: Bearing, distance: Distance, voice: Voice }
 
 pub fn Mark.of(echo: Echo) -> Mark {
+  claim result.click == echo.click and result.heard_at() == echo.arrives_at()
+  claim result.bearing == echo.bearing and result.distance == echo.distance
+
   Mark {
     click: echo.click,
     bearing: echo.bearing,
@@ -60,7 +63,12 @@ pub fn Sonar.send(
   things: [Thing],
 ) -> List<Echo> {
   proved require @is_ready()
-  claim @click is some(click) and click.number == old @clicks_sent() + 1 and click.sent_at == @now
+  claim @click is some(click)
+    and click.number == old @clicks_sent() + 1
+    and click.sent_at == @now
+    and click.pace == pace
+    and click.origin == origin
+    and click.facing == facing
   claim @on_the_way == result and every echo in result { is_true_echo(echo, things) }
   claim @marks == old @marks and @now == old @now
 
@@ -84,6 +92,10 @@ pub fn Sonar.listen(edit self, ms: u16) -> List<Echo> {
   // This is the only place where marks are made.
   claim every mark in @marks {
     (old @marks).has(mark) or any echo in result { mark == Mark.of(echo) }
+  }
+
+  claim every echo in result {
+    if @now < echo.arrives_at() + mark_life_ms { @marks.has(Mark.of(echo)) }
   }
 
   now: Size = @now + ms
