@@ -116,3 +116,19 @@ test "the first hint shows as she dives, and swimming blindly ahead ends in a bu
   wait(7s)
   expect tab.count(css(".bumping")) == 1
 }
+
+test "letting go of one forward key leaves the other held, and Command lets go of both" {
+  tab = dive()
+  tab.key_down("w")
+  tab.key_down("up")
+  tab.key_up("w")
+  wait(1s)
+  tab.press("meta+k")
+  wait(2s)
+  expect river(tab) == "81 m to the river"
+}
+
+test "random presses don't break the page" {
+  set_time_limit(3m)
+  dive().run_random_steps(25)
+}

@@ -23,6 +23,8 @@ pub var stick = Vector {}
 pub live is_buzzing = is_held(:buzz)
 
 pub fn press(event: KeyEvent) {
+  // A Mac doesn't report keys that are let go while Command is down.
+  if event.meta { release_all() }
   if event.ctrl or event.meta or event.alt { return }
   @held_keys[event.code] = control_of(event.code) else return
   event.prevent_default()
