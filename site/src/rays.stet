@@ -64,7 +64,6 @@ pub proof fn only_near_things_are_touched(
 
   spec x = (ray.origin.x - thing.center.x) * unit + ray.dx * distance
   spec y = (ray.origin.y - thing.center.y) * unit + ray.dy * distance
-  prove (ray.dx * distance).abs() <= unit * reach and (ray.dy * distance).abs() <= unit * reach
   outside_the_square(x, y, thing.radius * unit)
 }
 
@@ -118,8 +117,6 @@ fn peak(slope: Int, bend: Int, reach: Distance) -> Distance {
 
   claim every far in result + 1..=reach {
     parabola(slope, bend, far) <= parabola(slope, bend, result)
-  } by {
-    falls(slope, bend, result, far)
   }
 
   if slope <= 0 { return 0 }
@@ -129,15 +126,4 @@ fn peak(slope: Int, bend: Int, reach: Distance) -> Distance {
 proof fn rises(slope: Int, bend: Int, near: Int, far: Int, top: Int) {
   require bend >= 0, near < far <= top, bend * (2 * top - 1) <= 2 * slope
   claim parabola(slope, bend, near) <= parabola(slope, bend, far)
-
-  prove bend * (near + far) <= 2 * slope
-  prove (far - near) * (2 * slope - bend * (near + far)) >= 0
-}
-
-proof fn falls(slope: Int, bend: Int, top: Int, far: Int) {
-  require bend >= 0, top < far, bend * (2 * top + 1) >= 2 * slope
-  claim parabola(slope, bend, far) <= parabola(slope, bend, top)
-
-  prove bend * (top + far) >= 2 * slope
-  prove (far - top) * (2 * slope - bend * (top + far)) <= 0
 }
