@@ -44,6 +44,9 @@ fn swim_to_the_river() -> (BrowserTab, Swim) {
     }
 
     wait(100ms)
+    if twin.sonar.now % 5000 == 0 {
+      expect tab.texts(css(".caught")) == ["{24 - twin.fish.size} caught"]
+    }
   }
 
   (tab, twin)
