@@ -53,7 +53,7 @@ pub fn Dolphin.swim(edit self, seconds: F64, steering: Steering, things: [Thing]
 
   speed_before = @velocity.length()
   @slide(seconds, nearby.filter(thing => thing.kind.is_solid))
-  @trail_spine()
+  @trail_spine(seconds)
   @stroke += seconds * (2.0 + @velocity.length() / 40.0)
   speed_before - @velocity.length()
 }
@@ -80,12 +80,13 @@ fn Dolphin.slide(edit self, seconds: F64, solids: [Thing]) {
   }
 }
 
-// Each joint is pulled after the one in front, and can only bend so far.
-fn Dolphin.trail_spine(edit self) {
+// Each joint is pulled after the one in front, and can only bend so far before it springs back.
+fn Dolphin.trail_spine(edit self, seconds: F64) {
   @spine[0] = @position
   var angle = @heading
   for i in 1..@spine.size {
-    angle += turn_between(angle, (@spine[i - 1] - @spine[i]).angle()).clamp(-0.11, 0.11)
+    bend = turn_between(angle, (@spine[i - 1] - @spine[i]).angle()).clamp(-0.11, 0.11)
+    angle += bend * (1.0 - easing(seconds, 9.0))
     @spine[i] = @spine[i - 1] - polar(angle, joint_gap)
   }
 }

@@ -64,3 +64,10 @@ test "however she's steered, her brow stays out of the wood" (moves: List<(i8, i
     }
   }
 }
+
+test "her body straightens out after a turn" {
+  var dolphin = after(1, Steering { turn: 1.0 })
+  for _ in 0..150 { _ = dolphin.swim(0.02, Steering {}, []) }
+
+  expect dolphin.spine[9].distance_to(polar(dolphin.heading, -9.0 * joint_gap)) < 1.0
+}
