@@ -69,6 +69,7 @@ pub fn Sonar.send(
     and click.pace == pace
     and click.origin == origin
     and click.facing == facing
+  claim @click is some(click) and result == click.echoes(things)
   claim @on_the_way == result and every echo in result { is_true_echo(echo, things) }
   claim @marks == old @marks and @now == old @now
 
