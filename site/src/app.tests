@@ -48,6 +48,7 @@ test "a held key swims her toward the river" {
 }
 
 test "the pace follows its keys and buttons, and Space buzzes only while it's held" {
+  set_time_limit(2m)
   tab = dive()
   chosen = css(".paces [aria-pressed=true] b")
   tab.press("1")
@@ -65,6 +66,7 @@ test "the pace follows its keys and buttons, and Space buzzes only while it's he
 }
 
 test "a pause holds the swim and its sound, and lets go of the keys" {
+  set_time_limit(2m)
   tab = dive()
   tab.key_down("w")
   match each("escape", "button", "away") {

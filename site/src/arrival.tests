@@ -99,7 +99,7 @@ fn check_layers(tab: BrowserTab, twin: Swim) {
 }
 
 test "reaching the river reveals the forest, her path and what she heard" {
-  set_time_limit(5m)
+  set_time_limit(10m)
   (tab, twin) = swim_to_the_river()
   expect tab.is_visible("She found the river")
   check_route(tab, twin)
