@@ -33,15 +33,27 @@ pub fn to_tenths(radians: F64) -> i32 {
 }
 
 // When she stops listening to this click, and may send another.
-pub fn Click.ends_at(self) -> Int { @sent_at + @pace.interval_ms }
+pub fn Click.ends_at(self) -> Int {
+  claim result - @sent_at == @pace.interval_ms
+
+  @sent_at + @pace.interval_ms
+}
 
 // The rays shift a little with each click, so that a second look fills the gaps of the first.
 pub fn Click.bearings(self) -> List<Bearing> {
+  // They fill a beam of 72°, and are as close together as the pace says.
+  claim result.size * @pace.ray_spacing == 720
+  claim every bearing in result { -360 <= bearing < 360 }
+  claim every i, bearing in result { bearing == result[0] + i * @pace.ray_spacing }
+
   spacing = @pace.ray_spacing
   shift = @number * 5 % 8 * spacing / 8
   var bearings = List<Bearing>()
   var bearing = shift - half_beam
   while bearing < half_beam {
+    invariant bearing == shift - half_beam + bearings.size * spacing
+    invariant bearing < half_beam + spacing
+
     bearings.push(bearing)
     bearing += spacing
   }
@@ -58,7 +70,12 @@ pub fn round_trip(distance: Distance) -> Int {
   2 * distance / sound_speed
 }
 
-pub fn Echo.arrives_at(self) -> Int { @click.sent_at + round_trip(@distance) }
+pub fn Echo.arrives_at(self) -> Int {
+  // At 50 m/s, each meter to the surface is 40 ms there and back.
+  claim result - @click.sent_at == @distance * 40 / 100
+
+  @click.sent_at + round_trip(@distance)
+}
 
 // The echo's bearing and distance lead to its source, which is really there, and nothing at all is
 // in the way.
@@ -73,6 +90,15 @@ pub fn Click.echoes(self, things: [Thing]) -> List<Echo> {
   claim every echo in result { echo.click == self and is_true_echo(echo, things) }
   claim every echo in result { echo.arrives_at() < @ends_at() }
 
+  // Each echo is on one of the click's rays and within its reach, and no ray answers twice.
+  claim every echo in result {
+    @bearings().has(echo.bearing) and echo.distance <= @pace.reach
+  }
+
+  claim every later in 0..result.size {
+    every earlier in 0..later { result[earlier].bearing < result[later].bearing }
+  }
+
   // Silence can be trusted too. A ray that brings nothing back has only open water in reach.
   claim every bearing in @bearings() {
     (any echo in result { echo.bearing == bearing })
@@ -81,7 +107,13 @@ pub fn Click.echoes(self, things: [Thing]) -> List<Echo> {
 
   nearby = things.filter(thing => thing.is_near(@origin, @pace.reach))
   var echoes = List<Echo>()
-  for bearing in @bearings() {
+  bearings = @bearings()
+  for done, bearing in bearings {
+    invariant every earlier in bearings[..done] {
+      (any echo in echoes { echo.bearing == earlier })
+        or every thing in things { misses(@ray(earlier), @pace.reach + 1, thing) }
+    }
+
     ray = @ray(bearing)
     prove every thing in things {
       every distance in 0..=@pace.reach {
@@ -102,5 +134,14 @@ pub fn Click.echoes(self, things: [Thing]) -> List<Echo> {
 claim every a: Pace {
   every b: Pace {
     if a.interval_ms < b.interval_ms { a.reach < b.reach and a.ray_spacing < b.ray_spacing }
+  }
+}
+
+// This says without `is_true_echo` that a thing behind another returns nothing. No echo comes from
+// beyond a point where its ray is in something.
+pub proof fn nothing_is_heard_through(click: Click, things: [Thing], screen: Thing, at: Distance) {
+  require things.has(screen)
+  claim every echo in click.echoes(things) {
+    if touches(click.ray(echo.bearing), at, screen) { echo.distance <= at }
   }
 }

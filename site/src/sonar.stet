@@ -14,6 +14,7 @@ pub data Mark { click: Click, bearing: Bearing, distance: Distance, voice: Voice
 pub fn Mark.of(echo: Echo) -> Mark {
   claim result.click == echo.click and result.heard_at() == echo.arrives_at()
   claim result.bearing == echo.bearing and result.distance == echo.distance
+  claim result.voice == echo.source.kind.voice
 
   Mark {
     click: echo.click,
@@ -50,6 +51,9 @@ pub fn Sonar.new() -> Sonar {
 pub fn Sonar.clicks_sent(self) -> Size { @click?.number else 0 }
 
 pub fn Sonar.is_ready(self) -> Bool {
+  claim result
+    == if @click is some(last) { @now - last.sent_at >= last.pace.interval_ms } else { true }
+
   click = @click else return true
   @now >= click.ends_at()
 }
@@ -98,6 +102,9 @@ pub fn Sonar.listen(edit self, ms: u16) -> List<Echo> {
   claim every echo in result {
     if @now < echo.arrives_at() + mark_life_ms { @marks.has(Mark.of(echo)) }
   }
+
+  // A mark stays for six seconds, and no longer.
+  claim every mark in old @marks { @marks.has(mark) == (@now - mark.heard_at() < 6000) }
 
   now: Size = @now + ms
   arrived = @on_the_way.filter(echo => echo.arrives_at() <= now)
