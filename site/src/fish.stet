@@ -2,7 +2,7 @@
 import math { tau }
 import ./dolphin { easing }
 import ./forest { pool_radius }
-import ./things { Thing }
+import ./things { Point, Thing }
 import ./vector { Vector, polar }
 
 const radius = 16.0
@@ -19,7 +19,11 @@ pub fn shoal(pool: Vector) -> List<Fish> {
   })
 }
 
-pub fn Fish.thing(self) -> Thing { Thing(:fish, @position, radius) }
+pub fn Fish.thing(self) -> Thing {
+  claim result.kind == :fish and result.center == Point.nearest(@position) and result.radius == 16
+
+  Thing(:fish, @position, radius)
+}
 
 // It never leaves its pool, where nothing solid grows.
 pub fn Fish.swim(edit self, seconds: F64, hunter: Vector) {

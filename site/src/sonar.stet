@@ -48,6 +48,9 @@ pub fn Sonar.new() -> Sonar {
   Sonar {}
 }
 
+// This is for other files' claims. Their code can't see an echo before it has arrived.
+pub spec fn Sonar.awaited(self) -> [Echo] { @on_the_way }
+
 pub fn Sonar.clicks_sent(self) -> Size { @click?.number else 0 }
 
 pub fn Sonar.is_ready(self) -> Bool {

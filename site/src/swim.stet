@@ -1,10 +1,11 @@
 // One swim through a forest, from the start to the river.
-import ./clicks { Echo, Pace, is_true_echo, to_tenths }
+import ./clicks { Click, Echo, Pace, to_tenths }
 import ./dolphin { Dolphin, Steering }
 import ./fish { Fish, shoal }
 import ./forest { Forest, Seed }
 import ./journal { Journal }
-import ./sonar { Sonar }
+import ./rays { Ray, misses, touches }
+import ./sonar { Mark, Sonar }
 import ./things { Point, Thing }
 
 // She moves in steps of at most this long, so that a slow frame can't carry her through a root.
@@ -38,10 +39,77 @@ pub fn Swim.meters_to_river(self) -> Int {
   ((forest.length - @dolphin.position.x) / 100.0).ceil().to_int_clamped(0, 999)
 }
 
+// The claims name the forest and the fish themselves, so that they check `surroundings` too.
+spec fn Swim.holds(self, thing: Thing) -> Bool {
+  @forest.things.has(thing) or any one in @fish { one.thing() == thing }
+}
+
+spec fn Swim.is_open(self, ray: Ray, end: Int) -> Bool {
+  (every thing in @forest.things { misses(ray, end, thing) })
+    and every one in @fish { misses(ray, end, one.thing()) }
+}
+
+// Each echo is from the first surface on its ray, and every other ray has only open water in reach.
+spec fn Swim.answers(self, click: Click, echoes: [Echo]) -> Bool {
+  (every echo in echoes {
+    echo.click == click
+      and @holds(echo.source)
+      and touches(click.ray(echo.bearing), echo.distance, echo.source)
+      and @is_open(click.ray(echo.bearing), echo.distance)
+  })
+    and every bearing in click.bearings() {
+      (any echo in echoes { echo.bearing == bearing })
+        or @is_open(click.ray(bearing), click.pace.reach + 1)
+    }
+}
+
+// She has just clicked, from her brow and the way that her head points, and awaits these echoes.
+spec fn Swim.has_just_sent(self, pace: Pace, echoes: [Echo]) -> Bool {
+  @sonar.click is some(click)
+    and click.sent_at == @sonar.now
+    and click.pace == pace
+    and click.origin == Point.nearest(@dolphin.brow())
+    and click.facing == to_tenths(@dolphin.facing())
+    and @sonar.awaited() == echoes
+    and @answers(click, echoes)
+}
+
 // A click is only sent at the very end, so that its sound can be started at its `sent_at`.
 pub fn Swim.advance(edit self, ms: u8, steering: Steering, pace: Pace) -> List<Event> {
+  claim identical(@forest, old @forest) and @sonar.now == old @sonar.now + ms
+
+  // She clicks as soon as the last click has been heard out. Each click is reported once, with all
+  // of its echoes.
+  spec is_due = if (old @sonar.click) is some(last) {
+    old @sonar.now + ms >= last.ends_at()
+  } else {
+    true
+  }
+
+  claim result.count(event => event is :clicked(_)) == if is_due { 1 } else { 0 }
+  claim @sonar.clicks_sent() == old @sonar.clicks_sent() + if is_due { 1 } else { 0 }
+  claim every event in result {
+    if event is :clicked(echoes) { @has_just_sent(pace, echoes) }
+  }
+
+  claim if not is_due {
+    @sonar.click == old @sonar.click
+      and @sonar.awaited() == (old @sonar).awaited().filter(echo => echo.arrives_at() > @sonar.now)
+  }
+
+  // The new marks are those of the reported echoes that have now arrived.
+  claim every mark in @sonar.marks {
+    (old @sonar.marks).has(mark) or any echo in (old @sonar).awaited() { mark == Mark.of(echo) }
+  }
+
+  claim every echo in (old @sonar).awaited() {
+    if echo.arrives_at() <= @sonar.now { @sonar.marks.has(Mark.of(echo)) }
+  }
+
   var events = List<Event>()
   for done in 0..Int(ms) by step_ms {
+    invariant every event in events { event is not :clicked(_) }
+
     events.append(@move(F64(min(Int(ms) - done, step_ms)) / 1000.0, steering))
   }
 
@@ -54,12 +122,14 @@ fn Swim.surroundings(self) -> List<Thing> { @forest.things + @fish.map(one => on
 
 fn Swim.click(edit self, pace: Pace) -> List<Echo> {
   proved require @sonar.is_ready()
-  claim every echo in result { is_true_echo(echo, old @surroundings()) }
+  claim @has_just_sent(pace, result)
 
   @sonar.send(pace, Point.nearest(@dolphin.brow()), to_tenths(@dolphin.facing()), @surroundings())
 }
 
 fn Swim.move(edit self, seconds: F64, steering: Steering) -> List<Event> {
+  claim every event in result { event is not :clicked(_) }
+
   var events = List<Event>()
   if @dolphin.swim(seconds, steering, @forest.things) > bump_speed {
     @journal.bumps.push(@dolphin.position)

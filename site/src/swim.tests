@@ -1,5 +1,6 @@
 import ./pilot
-import ./vector { Vector }
+import ./things { Kind }
+import ./vector { Vector, polar }
 
 const ahead = Steering { thrust: 1.0 }
 
@@ -80,4 +81,78 @@ test "fish chirp, keep to their pool, and can be chased down" {
   }
 
   expect swim.journal.catches.size == 3
+}
+
+test "every kind of thing answers, and hides the trunk and the fish behind it" {
+  screen = Thing(
+    each(Kind.trunk, Kind.root, Kind.log, Kind.bank, Kind.leaf),
+    from_start(200.0, 0.0),
+    100.0,
+  )
+  (trunk, pool) = (Thing(:trunk, from_start(1000.0, 0.0), 200.0), from_start(600.0, 0.0))
+  expect Set.of(first_echoes(among([trunk], pools: [pool])).map(echo => echo.source.kind)).size == 2
+  expect Set.of(first_echoes(among([trunk, screen], pools: [pool])).map(echo => echo.source))
+    == Set.of([screen])
+}
+
+fn first_echoes(take swim: Swim) -> List<Echo> {
+  [:clicked(echoes)] = swim.advance(0, Steering {}, :steady) else panic("not one click")
+  echoes
+}
+
+// A model of a ray in plain trigonometry, which shares no geometry with the code. It gives the
+// distance to the first disc, with each one `margin` wider than it is.
+fn first_surface(from: Vector, angle: F64, discs: [(Vector, F64)], margin: F64) -> F64 {
+  (cos, sin) = (angle.cos(), angle.sin())
+  var nearest = 1e9
+  for (center, radius) in discs {
+    (x, y) = (center.x - from.x, center.y - from.y)
+    (along, aside) = (x * cos + y * sin, y * cos - x * sin)
+    if aside.abs() > radius + margin { continue }
+    half_chord = ((radius + margin).powi(2) - aside * aside).sqrt()
+    if along + half_chord >= 0.0 { nearest = min(nearest, max(along - half_chord, 0.0)) }
+  }
+
+  nearest
+}
+
+// Rounding to whole numbers moves the far end of a ray by less than five centimeters.
+fn check_against_model(swim: Swim, echoes: [Echo]) {
+  click = swim.sonar.click else panic("no click")
+  (facing, reach) = (swim.dolphin.heading + swim.dolphin.neck, F64(click.pace.reach))
+  brow = swim.dolphin.position + polar(facing, 28.0)
+  discs = (
+    swim.forest.things.map(thing => (thing.center.vector(), F64(thing.radius)))
+      + swim.fish.map(one => (one.position, 16.0))
+  ).filter(((center, radius)) => center.distance_to(brow) < reach + radius + 5.0)
+  for bearing in click.bearings() {
+    angle = facing + (F64(bearing) / 10.0).to_radians()
+    (earliest, latest) =
+      (first_surface(brow, angle, discs, 5.0), first_surface(brow, angle, discs, -5.0))
+    if echoes.first_where(echo => echo.bearing == bearing) is some(echo) {
+      expect earliest <= F64(echo.distance) <= latest
+      expect Mark.of(echo).position().distance_to(brow + polar(angle, F64(echo.distance))) < 5.0
+    } else {
+      expect latest > reach
+    }
+  }
+}
+
+test "all the way through a forest, her echoes and marks agree with plain trigonometry" {
+  set_time_limit(120s)
+  var swim = Swim(each(1, 404)), kinds = Set<Kind>()
+  while not swim.has_arrived() and swim.sonar.now < 120_000 {
+    steering = Steering {
+      ..pilot.follow_channel(swim),
+      look: 2.0 * (F64(swim.sonar.now) / 700.0).sin(),
+    }
+
+    for event in swim.advance(100, steering, Pace.all[swim.sonar.clicks_sent() % 4]) {
+      :clicked(echoes) = event else continue
+      check_against_model(swim, echoes)
+      for echo in echoes { _ = kinds.add(echo.source.kind) }
+    }
+  }
+
+  expect swim.has_arrived() and kinds.size == 6
 }
