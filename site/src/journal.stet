@@ -22,11 +22,23 @@ pub fn Journal.note_position(edit self, position: Vector) {
   @path.push(position)
 }
 
-pub fn Journal.note_echo(edit self, echo: Echo) {
-  if echo.source.kind == :trunk { _ = @trees_heard.add(echo.source) }
-  mark = Mark.of(echo)
-  point = Point.nearest(mark.position())
-  @marks[(point.x / square_size, point.y / square_size)] = mark
+pub fn Journal.note_echoes(edit self, echoes: [Echo]) {
+  claim every tree: Thing {
+    @trees_heard.has(tree)
+      == ((old @trees_heard).has(tree)
+        or (tree.kind == :trunk and any echo in echoes { echo.source == tree }))
+  }
+
+  claim every square, mark in @marks {
+    (old @marks).get(square) == mark or any echo in echoes { mark == Mark.of(echo) }
+  }
+
+  for echo in echoes {
+    if echo.source.kind == :trunk { _ = @trees_heard.add(echo.source) }
+    mark = Mark.of(echo)
+    point = Point.nearest(mark.position())
+    @marks[(point.x / square_size, point.y / square_size)] = mark
+  }
 }
 
 pub fn Journal.meters_swum(self) -> F64 {

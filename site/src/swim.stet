@@ -19,11 +19,31 @@ const bump_speed = 90.0
 // Something that makes a sound.
 pub type Event = clicked(List<Echo>) | caught | bumped
 
-pub data Swim { forest: Forest, dolphin: Dolphin, fish: List<Fish>, sonar: Sonar, journal: Journal }
+pub type Swim {
+  pub readonly forest: Forest,
+  pub readonly dolphin: Dolphin,
+  pub readonly fish: List<Fish>,
+  pub readonly sonar: Sonar,
+  pub readonly journal: Journal,
+}
+  // Nothing that's on the screen or the map, or on its way there, is behind any part of the forest.
+  claim every echo in @sonar.awaited() { is_in_plain_view(Mark.of(echo), @forest) }
+  claim every mark in @sonar.marks { is_in_plain_view(mark, @forest) }
+  claim every _, mark in @journal.marks {
+    is_in_plain_view(mark, @forest) and mark.heard_at() <= @sonar.now
+  }
+
+spec fn is_in_plain_view(mark: Mark, woods: Forest) -> Bool {
+  every thing in woods.things { misses(mark.click.ray(mark.bearing), mark.distance, thing) }
+}
 
 pub fn Swim.new(seed: Seed) -> Swim { Swim.through(Forest(seed)) }
 
 pub fn Swim.through(take woods: Forest) -> Swim {
+  // Nothing that she heard in an earlier swim carries over.
+  claim result.sonar.marks.is_empty() and result.sonar.awaited().is_empty()
+  claim result.journal.marks.is_empty() and result.journal.trees_heard.is_empty()
+
   Swim {
     dolphin: Dolphin(forest.start),
     fish: woods.pools.flat_map(pool => shoal(pool)),
@@ -106,14 +126,30 @@ pub fn Swim.advance(edit self, ms: u8, steering: Steering, pace: Pace) -> List<E
     if echo.arrives_at() <= @sonar.now { @sonar.marks.has(Mark.of(echo)) }
   }
 
+  // A tree counts as heard once its echo has arrived, and not before.
+  claim every tree: Thing {
+    @journal.trees_heard.has(tree)
+      == ((old @journal.trees_heard).has(tree) or any echo in (old @sonar).awaited() {
+        echo.source == tree and tree.kind == :trunk and echo.arrives_at() <= @sonar.now
+      })
+  }
+
+  claim every square, mark in @journal.marks {
+    (old @journal.marks).get(square) == mark
+      or any echo in (old @sonar).awaited() { mark == Mark.of(echo) }
+  }
+
   var events = List<Event>()
   for done in 0..Int(ms) by step_ms {
     invariant every event in events { event is not :clicked(_) }
+    invariant identical(@forest, old @forest) and identical(@sonar, old @sonar)
+    invariant identical(@journal.marks, old @journal.marks)
+    invariant identical(@journal.trees_heard, old @journal.trees_heard)
 
     events.append(@move(F64(min(Int(ms) - done, step_ms)) / 1000.0, steering))
   }
 
-  for echo in @sonar.listen(ms) { @journal.note_echo(echo) }
+  @journal.note_echoes(@sonar.listen(ms))
   if @sonar.is_ready() { events.push(:clicked(@click(pace))) }
   events
 }
@@ -129,6 +165,9 @@ fn Swim.click(edit self, pace: Pace) -> List<Echo> {
 
 fn Swim.move(edit self, seconds: F64, steering: Steering) -> List<Event> {
   claim every event in result { event is not :clicked(_) }
+  claim identical(@forest, old @forest) and identical(@sonar, old @sonar)
+  claim identical(@journal.marks, old @journal.marks)
+  claim identical(@journal.trees_heard, old @journal.trees_heard)
 
   var events = List<Event>()
   if @dolphin.swim(seconds, steering, @forest.things) > bump_speed {
