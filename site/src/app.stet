@@ -6,11 +6,16 @@ import ./game
 import ./hud { Hud }
 import ./input
 import ./pause { PauseMenu }
+import ./sound/soundtrack
 import ./sound/speaker { Speaker, WebAudio }
 import ./title { Title }
 import ./water { Water }
 
 with Speaker = WebAudio {}
+
+// No other code can play a clip, which might be taken for an echo.
+claim never uses Speaker.play except [soundtrack.play, soundtrack.demonstrate, soundtrack.celebrate]
+claim never uses soundtrack.play except [game.play]
 
 view Page() {
   <main class="dark" on.keydown={press(event)} on.keyup={input.release(event)}>

@@ -78,10 +78,15 @@ pub fn advance(ms: u8, screen: Screen) {
 }
 
 fn play(ms: u8, screen: Screen) {
+  // All that happens in a frame is sounded in that frame, and nothing else is.
+  claim Swim.advance.calls.size == 1 and soundtrack.play.calls.size == 1
+  claim before soundtrack.play(sounded, _) {
+    last Swim.advance returned events and identical(sounded, events)
+  }
+
   look = input.pointer.map(pixel => @camera.look_toward(pixel, screen, @swim.dolphin)) else 0.0
   events = @swim.advance(ms, input.steering(look), @pace)
-  for event in events { soundtrack.play(event, @swim) }
-
+  soundtrack.play(events, @swim)
   @camera.follow(@swim.dolphin, @pace, F64(ms) / 1000.0)
   if @guide.next_hint(@swim, ms) is some(hint) {
     toasts.show(hint.text, duration: Duration.from_ms(hint_ms))

@@ -15,6 +15,10 @@ pub data Clip { left: List<F32>, right: List<F32> }
 pub fn Clip.centered(samples: [F32]) -> Clip { Clip { left: samples, right: samples } }
 
 pub fn click_with(echoes: [Echo], orchestra: Orchestra) -> Clip {
+  // Each echo is mixed in, and nothing else is.
+  claim Clip.add.calls.size == echoes.size
+  claim every echo in echoes { Clip.add(echo: echo) called }
+
   var samples = synth.click()
   samples.grow_by(tone_ms * samples_per_ms - samples.size, 0.0)
   var clip = Clip.centered(samples)

@@ -19,16 +19,20 @@ fn onset_ms(ear: [F32]) -> F64? {
 
 fn peak(ear: [F32]) -> F32 { ear[320..].map(sample => sample.abs()).max() else 0.0 }
 
-// How often the wave rises through zero, in the 50 ms after an echo from five meters.
-fn pitch(kind: Kind, radius: Int) -> Int {
+// How often the wave rises through zero, in each 10 ms of an echo from five meters.
+fn rises(kind: Kind, radius: Int = 30) -> List<Int> {
   ear = clip_of([disc(kind, 500 + radius, 0, radius)]).left
-  var rises = 0
-  for i in 6400..8000 {
-    if ear[i] < 0.0 <= ear[i + 1] { rises += 1 }
-  }
+  List.filled_by(5, part => {
+    var count = 0
+    for i in 6400 + part * 320..6720 + part * 320 {
+      if ear[i] < 0.0 <= ear[i + 1] { count += 1 }
+    }
 
-  rises * 20
+    count
+  })
 }
+
+fn pitch(kind: Kind, radius: Int) -> Int { rises(kind, radius).sum() * 20 }
 
 test "open water returns silence" {
   clip = clip_of([])
@@ -69,4 +73,57 @@ test "a wall that fills the beam doesn't overload the speakers, and one at the e
   wall = each(disc(:bank, 420, 0, 400), disc(:leaf, 0, 0), disc(:bank, 1537, -1116, 100))
   clip = clip_of([wall], pace: each(Pace.slow, Pace.buzz))
   expect (clip.left + clip.right).all(sample => sample.abs() < 0.8)
+}
+
+// When each sound starts that has 10 ms of silence before it.
+fn starts_ms(ear: [F32]) -> List<Int> {
+  var starts = List<Int>(), last_sound = 0
+  for i, sample in ear {
+    if sample == 0.0 { continue }
+    if i - last_sound > 320 { starts.push(i / 32) }
+    last_sound = i
+  }
+
+  starts
+}
+
+fn loudest(ear: [F32], from_ms: Int) -> F32 { peak(ear[(from_ms - 10) * 32..(from_ms + 100) * 32]) }
+
+test "in a clip of several things, each has its own delay and side" {
+  kinds = [Kind.trunk, Kind.fish, Kind.leaf, Kind.bank, Kind.root, Kind.log]
+  first = each(0..6)
+
+  // Their near sides are 2, 8 and 14 meters off, at 24° to her left, 24° right and 12° left.
+  clip = clip_of([
+    disc(kinds[first], 192, -85, 10),
+    disc(kinds[(first + 1) % 6], 740, 329, 10),
+    disc(kinds[(first + 2) % 6], 1379, -293, 10),
+  ])
+
+  expect starts_ms(clip.left) == [80, 320, 560] and starts_ms(clip.right) == [80, 320, 560]
+  expect loudest(clip.left, 80) > 2.0 * loudest(clip.right, 80)
+  expect loudest(clip.right, 320) > 2.0 * loudest(clip.left, 320)
+  expect loudest(clip.left, 560) > 1.3 * loudest(clip.right, 560) > 0.03
+}
+
+test "the latest echo that a click can have fits its clip, at either edge of the beam" {
+  click = Click { number: 0, sent_at: 0, pace: Pace.all[each(0..4)], origin: here, facing: 0 }
+  source = disc(Kind.all[each(0..6)], 0, 0, 1000)
+  echo = Echo { click, bearing: each(-360, 360), distance: click.pace.reach, source }
+  clip = click_with([echo], Orchestra())
+  expect starts_ms(clip.left) == [click.pace.reach * 40 / 100]
+  expect starts_ms(clip.right) == starts_ms(clip.left)
+}
+
+test "all wood knocks on one short note, a chirp slides up, and a hiss has no note" {
+  knock = rises(:trunk)
+  expect knock.all(count => 5 <= count <= 7) and rises(:root) == knock and rises(:log) == knock
+  ear = clip_of([disc(:trunk, 530, 0)]).left
+  expect loudest(ear, 250) < loudest(ear, 200) / 8.0
+
+  chirp = rises(:fish)
+  for i in 1..5 { expect 18 <= chirp[i - 1] < chirp[i] <= 30 }
+
+  hiss = rises(:leaf)
+  expect hiss.all(count => count > 60) and Set.of(hiss).size > 2
 }

@@ -9,7 +9,20 @@ import ./synth { Orchestra }
 
 var orchestra = Orchestra()
 
-pub fn play(event: Event, swim: Swim) {
+pub fn play(events: [Event], swim: Swim) {
+  claim play_one.calls.size == events.size
+  claim every event in events { play_one(event, _) called }
+
+  for event in events { play_one(event, swim) }
+}
+
+fn play_one(event: Event, swim: Swim) {
+  // A click is played once, mixed with all of its own echoes and no others.
+  claim Speaker.play.calls.size == 1
+  claim before Speaker.play(clip) {
+    if event is :clicked(echoes) { identical(clip, mix.click_with(echoes, @orchestra)) }
+  }
+
   match event {
     :clicked(echoes) => Speaker.play(mix.click_with(echoes, @orchestra))
     :caught => Speaker.play(Clip.centered(synth.gulp()))
