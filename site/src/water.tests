@@ -1,9 +1,13 @@
 import test_tabs { BrowserTab, TestColor, css, open_tab, wait }
-import ./dolphin { Steering }
-import ./forest
+import ./clicks { Pace }
+import ./dolphin { Steering, widest_look }
+import ./forest { Seed }
 import ./player { SilentSpeaker }
+import ./sonar { Mark }
 import ./sound/speaker { Speaker }
 import ./swim { Swim }
+import ./things { Voice }
+import ./vector { polar }
 
 with test_tabs, Speaker = SilentSpeaker {}
 
@@ -46,4 +50,152 @@ test "a knock is drawn where and when it's heard, and trees that weren't heard a
   nearest = twin.sonar.marks.map(mark => mark.distance).min() else 0
   silence = Speaker.play.calls[0].args.clip.left[320..].find_where(sample => sample != 0.0) else 0
   expect 10 + silence / 32 == nearest * 40 / 100
+}
+
+// The page, and a twin of its swim that's steered the same way, which says what she has heard.
+data Twins { tab: BrowserTab, twin: Swim, pace: Pace }
+
+fn Twins.new(seed: Seed, pace: Pace = :steady, pixel_ratio: F64 = 1.0) -> Twins {
+  tab = open_tab("/?forest={seed}")
+  tab.resize(1280, 800, pixel_ratio: pixel_ratio)
+  tab.set_frame_rate(20)
+  wait(250ms)
+  tab.press("enter")
+  tab.click(pace.label)
+  var twin = Swim(seed)
+  _ = twin.advance(0, Steering {}, :steady)
+  Twins { tab, twin, pace }
+}
+
+fn Twins.hold(edit self, keys: [Str], ms: Int) {
+  steering = Steering {
+    thrust: if keys.has("w") { 1.0 } else { 0.0 },
+    turn: if keys.has("d") { 1.0 } else if keys.has("a") { -1.0 } else { 0.0 },
+    look: if keys.has("e") { widest_look * 0.75 } else { 0.0 },
+  }
+
+  for key in keys { @tab.key_down(key) }
+  wait(Duration.from_ms(ms))
+  for key in keys { @tab.key_up(key) }
+  for _ in 0..ms / 50 { _ = @twin.advance(50, steering, @pace) }
+}
+
+// Once the view has settled, her neck is at (640, 600), with her body facing up the screen.
+fn Twins.pixel_of(self, place: Vector) -> Vector {
+  span = match @pace {
+    :slow => 1880.0
+    :steady => 1340.0
+    :quick => 890.0
+    :buzz => 620.0
+  }
+
+  offset = place - @twin.dolphin.position
+  (turn, length) = (offset.angle() - @twin.dolphin.heading, offset.length() * 600.0 / span)
+  Vector { x: 640.0 + length * turn.sin(), y: 600.0 - length * turn.cos() }
+}
+
+fn Twins.color_at(self, place: Vector) -> TestColor {
+  pixel = @pixel_of(place)
+  @tab.color_at(css("#water"), pixel.x, pixel.y)
+}
+
+fn Twins.shows(self, place: Vector) -> Bool {
+  pixel = @pixel_of(place)
+  0.0 < pixel.x < 1279.0 and 0.0 < pixel.y < 799.0
+}
+
+// The farthest mark with this voice that has no other voice's mark close by.
+fn Twins.lone_mark(self, voice: Voice, is_wanted: fn(Mark) -> Bool) -> Mark {
+  marks = @twin.sonar.marks
+  marks
+      .filter(mark => mark.voice == voice and is_wanted(mark) and @shows(mark.position()))
+      .filter(
+        mark => marks.all(
+          other => other.voice == voice or other.position().distance_to(mark.position()) > 40.0
+        )
+      )
+      .max_by(mark => mark.distance)
+    else panic("she hasn't heard a lone {voice.name}")
+}
+
+test "after she has swum and turned, marks are drawn where they were heard, and nowhere else" {
+  set_time_limit(3m)
+  (turn, pace, pixel_ratio) = each(("d", Pace.steady, 1.0), ("a", Pace.quick, 2.0))
+  var twins = Twins(1, pace: pace, pixel_ratio: pixel_ratio)
+  twins.hold(["w"], 500)
+  twins.hold([turn], 600)
+  twins.hold([], 2500)
+  (marks, here) = (twins.twin.sonar.marks, twins.twin.dolphin.position)
+
+  // Those from before the turn have to stay where they were in the forest.
+  clear = marks.filter(mark => mark.distance > 450 and twins.shows(mark.position()))
+  expect clear.size > 100 and clear[0].click.facing == 0
+  for i in 0..clear.size by clear.size / 25 { expect twins.color_at(clear[i].position()).a > 50 }
+
+  places = marks.map(mark => mark.position())
+  unheard = twins.twin.forest.things
+    .map(thing => {
+      center = thing.center.vector()
+      center + (here - center).with_length(F64(thing.radius))
+    })
+    .filter(
+      place => twins.shows(place)
+        and place.distance_to(here) > 300.0
+        and places.all(heard => heard.distance_to(place) > 60.0)
+    )
+  expect unheard.size > 40
+  for i in 0..unheard.size by unheard.size / 40 { expect twins.color_at(unheard[i]).a < 50 }
+}
+
+// The title screen teaches these colors.
+table taught_color(voice: Voice) -> (Int, Int, Int) {
+  :knock => (255, 176, 85)
+  :hiss  => (111, 224, 138)
+  :chirp => (127, 216, 255)
+  :thud  => (176, 138, 224)
+}
+
+const title_style: [u8] = embed "title.css"
+
+test "each voice's marks have the color of its button on the title screen" {
+  set_time_limit(3m)
+  var twins = Twins(27, pixel_ratio: 2.0)
+  twins.hold([], 1000)
+  for voice in [Voice.knock, Voice.hiss, Voice.chirp] { check_color(twins, voice) }
+
+  // The nearest mud is behind her.
+  twins.hold(["d"], 1600)
+  twins.hold([], 2400)
+  check_color(twins, :thud)
+}
+
+fn check_color(twins: Twins, voice: Voice) {
+  (r, g, b) = taught_color(voice)
+  expect title_style.contains(".{voice.name} \{ color: #{r.hex(2)}{g.hex(2)}{b.hex(2)}; }")
+  drawn = twins.color_at(twins.lone_mark(voice, _ => true).position())
+  expect (drawn.r - r).abs() < 20 and (drawn.g - g).abs() < 20 and (drawn.b - b).abs() < 20
+}
+
+test "marks fade steadily, and are almost gone before they vanish" {
+  set_time_limit(3m)
+  var twins = Twins(27, pixel_ratio: 2.0)
+
+  // She looks away to the right at once, so only her first click marks the left of its beam.
+  twins.hold(["e"], 500)
+  places = [Voice.knock, Voice.hiss, Voice.chirp].map(voice => {
+    twins.lone_mark(voice, mark => mark.bearing < 0 and mark.distance > 600).position()
+  })
+
+  var before = places.map(place => twins.color_at(place).a)
+  expect before.all(opacity => opacity > 150)
+  for _ in 0..5 {
+    twins.hold(["e"], 1100)
+    now = places.map(place => twins.color_at(place).a)
+    for i in 0..3 { expect now[i] < before[i] }
+    before = now
+  }
+
+  expect 0 < before[0] < 25 and 0 < before[1] < 25 and before[2] < 25
+  twins.hold(["e"], 500)
+  expect places.all(place => twins.color_at(place).a == 0)
 }
