@@ -98,11 +98,12 @@ test("after a pause, the echoes that were on their way go on from where they wer
   }
 });
 
-// Two recordings have the same clicks and echoes, though the river may differ.
+// Two recordings have the same clicks and echoes. In treble, those reach 0.02 or more in each ear,
+// and the river, which may differ, stays far below that.
 function assertSameEchoes(heard, expected) {
   assert.equal(heard.length, expected.length);
   const off = peak(treble(difference(heard, expected)).slice(1));
-  assert(off < peak(treble(part(expected, 10, 490))) / 4, `they differ by ${off}`);
+  assert(off < 0.005, `they differ by ${off}`);
 }
 
 test("no echo of the last swim is heard after starting over", async () => {
@@ -116,6 +117,20 @@ test("no echo of the last swim is heard after starting over", async () => {
   });
 
   for (const ear of ["left", "right"]) assertSameEchoes(part(again[ear], 550), unbroken[ear]);
+});
+
+test("if the sound is slow to start, no echo is heard after a later click than its own", async () => {
+  const unbroken = await recordUnbroken();
+  const late = await record(async person => {
+    person.delaySpeakers(750);
+    await person.click("Dive in");
+    await person.wait(1500);
+  });
+
+  for (const ear of ["left", "right"]) {
+    assertSameEchoes(part(late[ear], 750, 1000), part(unbroken[ear], 500, 750));
+    assertSameEchoes(part(late[ear], 1000), part(unbroken[ear], 1000));
+  }
 });
 
 test("when she looks to the right, the river rumbles in her left ear", async () => {

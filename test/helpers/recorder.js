@@ -8,7 +8,7 @@
   const settle = () => new Promise(resolve => setTimeout(resolve));
 
   let context, rendering, now = 0, rendered = 0;
-  let isRunning = false, frameRequests = [];
+  let isRunning = false, wakesAt = 0, wakers = [], frameRequests = [];
 
   // For each frame, where its sound is in what's been rendered, or null if the speakers were off.
   const tape = [];
@@ -24,7 +24,11 @@
 
     get state() { return isRunning ? "running" : "suspended"; }
     async suspend() { isRunning = false; }
-    async resume() { isRunning = true; }
+
+    async resume() {
+      if (now < wakesAt) await new Promise(wake => wakers.push(wake));
+      isRunning = true;
+    }
   };
 
   async function renderFrame() {
@@ -62,9 +66,13 @@
       for (const end = now + ms; now < end;) {
         await renderFrame();
         now += frameMs;
+        if (now >= wakesAt) for (const wake of wakers.splice(0)) wake();
         await drawFrame();
       }
     },
+
+    // The browser takes this long to turn the sound on, as it may with wireless headphones.
+    delaySpeakers(ms) { wakesAt = now + ms; },
   };
 
   window.record = async steps => {

@@ -23,6 +23,7 @@ type Rig {
   clips: GainNode,
   river_level: GainNode,
   river_side: StereoPannerNode,
+  late_clip: AudioBufferSourceNode? = none,
 }
 
 var rig: Rig? = none
@@ -95,12 +96,22 @@ fn buffer_of(clip: Clip) -> AudioBuffer {
   buffer
 }
 
+// A clip starts late if the browser hasn't turned the sound on yet. The next one then cuts it off,
+// or its echoes would follow the wrong click.
 fn play_clip(clip: Clip) {
-  if @rig is some(rig) {
+  if edit @rig is some(rig) {
+    if rig.late_clip.take() is some(late) { cut_off(late) }
     source = AudioBufferSourceNode(rig.context, buffer: buffer_of(clip))
     source.connect(rig.clips)
     source.start()
+    if rig.context.state != :running { rig.late_clip = source }
   }
+}
+
+// While the sound is off, a source never ends, and the browser would keep its samples for good.
+fn cut_off(source: AudioBufferSourceNode) {
+  source.stop()
+  source.buffer = none
 }
 
 fn move_river(level: F64, side: F64) {
