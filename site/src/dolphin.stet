@@ -41,6 +41,14 @@ pub fn Dolphin.beak(self) -> Vector { @position + polar(@facing(), 62.0) }
 
 // Returns the speed that she lost by running into something.
 pub fn Dolphin.swim(edit self, seconds: F64, steering: Steering, things: [Thing]) -> F64 {
+  // She never moves more than a centimeter into the wood or mud that's within two meters of her.
+  claim identical(@position, old @position) or every thing in things {
+    if thing.kind is :trunk | :root | :log | :bank
+        and thing.is_near(Point.nearest(old @position), 200) {
+      thing.gap_to(@position) > 49.0
+    }
+  }
+
   here = Point.nearest(@position)
   nearby = things.filter(thing => thing.is_near(here, 200))
   @neck += (steering.look.clamp(-widest_look, widest_look) - @neck) * easing(seconds, 14.0)
@@ -63,6 +71,9 @@ pub fn easing(seconds: F64, rate: F64) -> F64 { 1.0 - (-seconds * rate).exp() }
 
 // Moves her on, sliding along whatever she touches. She stops where a gap is too narrow for her.
 fn Dolphin.slide(edit self, seconds: F64, solids: [Thing]) {
+  claim identical(@position, old @position)
+    or every thing in solids { thing.gap_to(@position) > 49.0 }
+
   var next = @position + @velocity * seconds
   for _ in 0..4 {
     nearest = solids.min_by(thing => thing.gap_to(next)) else break

@@ -17,12 +17,20 @@ const jam_places = [2200.0, 3700.0, 5200.0, 6700.0, 8100.0]
 pub type Seed = Int where 1 <= it <= 99_999
 
 // `pools` has the centers of the clearings where fish live. They lie along the channels.
-pub data Forest {
-  seed: Seed,
-  things: List<Thing>,
-  channels: List<List<Vector>>,
-  pools: List<Vector>,
+pub type Forest {
+  pub readonly seed: Seed,
+  pub readonly things: List<Thing>,
+  pub readonly channels: List<List<Vector>>,
+  pub readonly pools: List<Vector>,
 }
+  // No wood comes within 95 cm of the points that mark out a channel, and she needs only 50.
+  claim every thing in @things {
+    if thing.kind is :trunk | :root | :log {
+      every points in @channels {
+        every point in points { not (thing.gap_to(point) < 95.0) }
+      }
+    }
+  }
 
 pub fn Forest.new(seed: Seed) -> Forest {
   var rng = random.new(seed)
@@ -37,6 +45,11 @@ pub fn Forest.new(seed: Seed) -> Forest {
   for _ in 0..36 { forest.add_bush(edit rng, anywhere(edit rng)) }
 
   forest
+}
+
+// A forest that's laid out by hand, with no channels, for tests.
+pub fn Forest.of(take things: List<Thing>, take pools: List<Vector>) -> Forest {
+  Forest { seed: 1, things, channels: [], pools }
 }
 
 pub fn between(edit rng: Rng, low: F64, high: F64) -> F64 { low + (high - low) * rng.float() }
@@ -73,6 +86,8 @@ fn pools(edit rng: Rng, channels: [List<Vector>]) -> List<Vector> {
 
 // Dry land closes in every side but the river's.
 fn banks(edit rng: Rng) -> List<Thing> {
+  claim every thing in result { thing.kind == :bank }
+
   (east, south) = (Vector { x: 1.0 }, Vector { y: 1.0 })
   shore(edit rng, Vector {}, east * length, south)
     + shore(edit rng, south * width, east * length, south * -1.0)
@@ -80,6 +95,8 @@ fn banks(edit rng: Rng) -> List<Thing> {
 }
 
 fn shore(edit rng: Rng, from: Vector, along: Vector, toward_water: Vector) -> List<Thing> {
+  claim every thing in result { thing.kind == :bank }
+
   phase = tau * rng.float()
   var mounds = List<Thing>()
   for step in 0..=40 {

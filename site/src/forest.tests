@@ -4,8 +4,16 @@ test "a number always grows the same forest, and another number a different one"
 }
 
 test "both channels run from the start to the river, with open water all the way" {
-  forest = Forest(each(1, 2, 3, 404, 5150, 99_999))
-  solids = forest.things.filter(thing => thing.kind.is_solid)
+  check_channels(Forest(each(1, 2, 3, 404, 5150, 99_999)))
+}
+
+test "any forest has its channels" (seed: Seed) {
+  set_time_limit(120s)
+  check_channels(Forest(seed))
+}
+
+fn check_channels(forest: Forest) {
+  solids = forest.things.filter(thing => thing.kind != :leaf)
   for points in forest.channels {
     expect points[0] == start and points[points.size - 1].x > length
     for i in 1..points.size { expect points[i].distance_to(points[i - 1]) < 50.0 }

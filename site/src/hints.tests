@@ -6,7 +6,7 @@ import ./vector { Vector }
 test "hints come once, one at a time, and don't give away a fish that she hasn't heard" {
   leaf = Thing(:leaf, forest.start + Vector { x: 300.0 }, 15.0)
   behind = forest.start - Vector { x: 500.0 }
-  var swim = Swim.through(Forest { seed: 1, things: [leaf], channels: [], pools: [behind] })
+  var swim = Swim.through(Forest.of([leaf], [behind]))
   var guide = Guide {}, given = List<(Hint, Int)>()
   for _ in 0..300 {
     _ = swim.advance(100, Steering {}, :steady)

@@ -1,3 +1,4 @@
+import random
 import ./pilot
 import ./things { Kind }
 import ./vector { Vector, polar }
@@ -7,7 +8,7 @@ const ahead = Steering { thrust: 1.0 }
 fn from_start(x: F64, y: F64) -> Vector { forest.start + Vector { x, y } }
 
 fn among(things: List<Thing>, pools: List<Vector> = []) -> Swim {
-  Swim.through(Forest { seed: 1, things, channels: [], pools })
+  Swim.through(Forest.of(things, pools))
 }
 
 fn play(edit swim: Swim, seconds: Int, steering: Steering, pace: Pace = :steady) -> List<Event> {
@@ -155,4 +156,38 @@ test "all the way through a forest, her echoes and marks agree with plain trigon
   }
 
   expect swim.has_arrived() and kinds.size == 6
+}
+
+test "every kind of wood, and mud, stops her, even when frames are slow" {
+  wall = Thing(
+    each(Kind.trunk, Kind.root, Kind.log, Kind.bank),
+    from_start(600.0, 0.0),
+    each(8.0, 400.0),
+  )
+  var swim = among([wall])
+  for _ in 0..20 { _ = swim.advance(255, ahead, :slow) }
+
+  expect swim.dolphin.position.x.is_near(F64(wall.center.x - wall.radius) - 50.0, 0.1)
+}
+
+test "however she blunders through a forest, she never clicks from inside wood or mud" {
+  set_time_limit(120s)
+  seed = each(1, 2, 3)
+  var swim = Swim(seed), rng = random.new(seed), steering = ahead
+  solids = swim.forest.things.filter(thing => thing.kind != :leaf)
+  while not swim.has_arrived() and swim.sonar.now < 90_000 {
+    if rng.chance(0.1) {
+      steering = Steering {
+        thrust: if rng.chance(0.8) { 1.0 } else { -1.0 },
+        turn: F64(rng.below(3) - 1),
+        look: 4.0 * rng.float() - 2.0,
+      }
+    }
+
+    _ = swim.advance(u8(rng.below(256)), steering, :buzz)
+    expect solids.all(thing => thing.gap_to(swim.dolphin.position) > 49.0)
+    expect solids.all(thing => thing.gap_to(swim.dolphin.brow()) > 20.0)
+  }
+
+  expect swim.journal.bumps.size > 3
 }
