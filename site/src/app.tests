@@ -1,5 +1,9 @@
 import test_tabs { css, open_tab, wait }
 import ./player { SilentSpeaker, dive, river }
+import ./clicks { Click }
+import ./sound/mix
+import ./sound/synth { Orchestra }
+import ./things { Kind, Point, Thing }
 
 with test_tabs, Speaker = SilentSpeaker {}
 
@@ -25,6 +29,26 @@ test "the title is silent until a sample is asked for" {
   expect Speaker.play.calls[0].args.clip != Speaker.play.calls[1].args.clip
 }
 
+test "each button on the title has the color and the sound of the thing that it names" {
+  (label, kind, class) = each(
+    ("Trunks knock", Kind.trunk, "knock"),
+    ("Leaves hiss", Kind.leaf, "hiss"),
+    ("Fish chirp", Kind.fish, "chirp"),
+    ("Mud thuds", Kind.bank, "thud"),
+  )
+  tab = open_tab("/")
+  expect tab.name_of(css(".sample.{class}")) == label
+  tab.click(label)
+  click = Click { number: 0, sent_at: 0, pace: :steady, origin: Point { x: 0, y: 0 }, facing: 0 }
+  things = [Point { x: 380, y: -200 }, Point { x: 730, y: 390 }].map(center => Thing {
+    kind,
+    center,
+    radius: 30,
+  })
+
+  expect Speaker.play.calls[0].args.clip == mix.click_with(click.echoes(things), Orchestra())
+}
+
 test "when she looks to the right, the river is in her left ear" {
   tab = dive()
   tab.key_down("e")
@@ -45,6 +69,23 @@ test "a held key swims her toward the river" {
   tab.key_down(each("w", "up"))
   wait(1s)
   expect river(tab) == "82 m to the river"
+}
+
+test "the other keys back her up, turn her and turn her head" {
+  set_time_limit(2m)
+  (back, turn, compass) = each(("s", "left", "54deg"), ("down", "right", "-54deg"))
+  tab = dive()
+  tab.key_down(back)
+  tab.key_down("q")
+  wait(1500ms)
+  expect river(tab) == "85 m to the river"
+  expect Speaker.place_river.calls[2].args.side > 0.7
+  tab.key_up(back)
+  tab.key_down(turn)
+  wait(500ms)
+  tab.key_up(turn)
+  wait(2s)
+  expect (tab.attribute(css(".compass"), "style") else "").contains(" {compass}")
 }
 
 test "the pace follows its keys and buttons, and Space buzzes only while it's held" {

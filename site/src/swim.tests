@@ -158,6 +158,26 @@ test "all the way through a forest, her echoes and marks agree with plain trigon
   expect swim.has_arrived() and kinds.size == 6
 }
 
+test "the journal follows her path, and keeps a mark by every one that she has heard" {
+  var swim = Swim(1), heard = Set<Mark>(), path = [forest.start].list()
+  for _ in 0..400 {
+    _ = swim.advance(25, Steering { ..pilot.follow_channel(swim), look: 0.5 }, :steady)
+    if swim.dolphin.position.distance_to(path[path.size - 1]) >= 25.0 {
+      path.push(swim.dolphin.position)
+    }
+
+    for mark in swim.sonar.marks { _ = heard.add(mark) }
+  }
+
+  expect swim.journal.path == path and path.size > 50
+  kept = swim.journal.marks.values().map(mark => mark.position())
+  expect heard.size > 300
+  for mark in heard {
+    place = mark.position()
+    expect kept.any(other => other.distance_to(place) < 18.0)
+  }
+}
+
 test "every kind of wood, and mud, stops her, even when frames are slow" {
   wall = Thing(
     each(Kind.trunk, Kind.root, Kind.log, Kind.bank),

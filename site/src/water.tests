@@ -198,4 +198,8 @@ test "marks fade steadily, and are almost gone before they vanish" {
   expect 0 < before[0] < 25 and 0 < before[1] < 25 and before[2] < 25
   twins.hold(["e"], 500)
   expect places.all(place => twins.color_at(place).a == 0)
+
+  // The fish that chirped are still there, and nothing shows it.
+  shoal = twins.twin.fish[..3]
+  expect shoal.all(one => twins.shows(one.position) and twins.color_at(one.position).a == 0)
 }

@@ -127,3 +127,17 @@ test "all wood knocks on one short note, a chirp slides up, and a hiss has no no
   hiss = rises(:leaf)
   expect hiss.all(count => count > 60) and Set.of(hiss).size > 2
 }
+
+test "an echo's side goes by her head, wherever she is and whichever way it points" {
+  (facing, x, y) = each((900, 2800, 1400), (1800, 2600, 800), (2700, 3200, 600))
+  click = Click {
+    number: 0,
+    sent_at: 70,
+    pace: :slow,
+    origin: Point { x: 3000, y: 1000 },
+    facing: i32(facing),
+  }
+
+  expect click_with(click.echoes([disc(:trunk, x, y)]), Orchestra())
+    == clip_of([disc(:trunk, 400, 200)])
+}

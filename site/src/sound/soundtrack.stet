@@ -20,7 +20,11 @@ fn play_one(event: Event, swim: Swim) {
   // A click is played once, mixed with all of its own echoes and no others.
   claim Speaker.play.calls.size == 1
   claim before Speaker.play(clip) {
-    if event is :clicked(echoes) { identical(clip, mix.click_with(echoes, @orchestra)) }
+    match event {
+      :clicked(echoes) => identical(clip, mix.click_with(echoes, @orchestra))
+      :caught => identical(clip, Clip.centered(synth.gulp()))
+      :bumped => identical(clip, Clip.centered(synth.bump()))
+    }
   }
 
   match event {
