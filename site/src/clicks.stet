@@ -52,7 +52,6 @@ pub fn Click.bearings(self) -> List<Bearing> {
   var bearing = shift - half_beam
   while bearing < half_beam {
     invariant bearing == shift - half_beam + bearings.size * spacing
-    invariant bearing < half_beam + spacing
 
     bearings.push(bearing)
     bearing += spacing

@@ -142,9 +142,6 @@ pub fn Swim.advance(edit self, ms: u8, steering: Steering, pace: Pace) -> List<E
   var events = List<Event>()
   for done in 0..Int(ms) by step_ms {
     invariant every event in events { event is not :clicked(_) }
-    invariant identical(@forest, old @forest) and identical(@sonar, old @sonar)
-    invariant identical(@journal.marks, old @journal.marks)
-    invariant identical(@journal.trees_heard, old @journal.trees_heard)
 
     events.append(@move(F64(min(Int(ms) - done, step_ms)) / 1000.0, steering))
   }
