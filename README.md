@@ -17,7 +17,7 @@ Each forest grows from a number, which is kept in the address, so a link such as
 ## Running it
 
     stet run --watch    # serves it, and prints its address
-    stet test           # the page tests need Chromium
+    stet test --scripts # the page tests and the script need Chromium
     stet prove
     stet release        # writes the site to site/dist
 
@@ -29,35 +29,48 @@ Everything in the water is a disc on a flat plane, and a click is a fan of thin 
 
 **Proved**
 
+These hold for every frame of a swim, with the whole forest and every fish counted.
+
 - **An echo comes from a real surface in the beam.** Its ray is in its source at the echo's distance, and not at any centimeter before. Its delay is the time there and back at 50 m/s, rounded down to a millisecond.
-- **A hidden thing returns nothing.** An echo's ray passes through nothing else on its way. And a ray that brings back no echo has met nothing within its reach.
-- **Each echo belongs to exactly one click.** Every echo in the water is from the latest click, and is heard once, before the next click can be sent. That holds however the pace changes.
-- **Marks are only made from what was heard.** Each has the click, bearing and distance of an echo that has already arrived. Every echo leaves one, and it's gone six seconds later.
-- **A faster pace has closer rays and a shorter reach.**
+- **A hidden thing returns nothing.** An echo's ray passes through nothing else on its way, and no mark on the screen or the map is behind any part of the forest, seen from where she clicked. A ray that brings back no echo has met nothing within its reach.
+- **Each echo belongs to exactly one click.** Every echo in the water is from the latest click, and is heard once, before the next click is sent. She sends that in the first frame that she may, however the pace changes, and no ray answers twice.
+- **Marks are only made from what was heard.** Each has the click, bearing, distance and voice of an echo that has already arrived. Every echo leaves one, which stays for six seconds and no longer. The map and the count of trees also have only what has arrived, and a new swim starts with none of it.
+- **Every echo goes into its click's sound.** While she swims, each click hands the speaker one clip, mixed from all of that click's echoes and no others. The only other clips are for a catch, a bump, the sunrise and the title's samples.
+- **A faster pace has closer rays and a shorter reach.** At any pace, the rays fill the beam evenly.
+- **No wood grows in a channel,** within 95 cm of the points that mark it out.
+- **A stroke never takes her more than a centimeter into wood or mud,** of the things that it's given within two meters of her.
 
-**Only tested**
+**Where the proofs stop, and tests take over**
 
-- That a click leaves from her brow, the way that her head points, and that its angles turn into the right rays. That takes sines and cosines.
-- That the sound follows the echoes: the delay, the louder and earlier ear, the pitch of each kind of thing, and silence from open water. The tests measure the samples, and nobody has yet judged the sound by ear.
-- That the canvas draws a mark where and when it's heard, and leaves unheard trees dark. The code that paints the water is never given the forest.
-- That a forest has a way to the river, and that she can't swim through wood or mud.
-- The controls, pausing, the hints, and the map and figures at the end, which a test reaches by swimming a whole forest with the keys.
+| Proved up to | Only tested | By |
+|-|-|-|
+| A click's place and angle, and its rays in whole numbers | The sines and cosines that find her brow, aim each ray and place each mark, and the rounding to centimeters | A model in plain trigonometry, which agrees to 5 cm all the way through two forests |
+| Each echo is passed to the mixer | Its delay in the clip, the louder and earlier ear, the voice of each kind of thing, and silence from open water | Measuring the samples |
+| The clip is handed to the speaker | The two channels, the speed of playback, mute, pausing, starting over and a slow start | test/speakers.mjs, which records the built page's Web Audio on a clock of its own |
+| The list of marks | That the canvas draws each where and when it's heard, after a turn too, in its voice's color and fading, and leaves unheard trees and fish dark | Reading pixels |
+| The channels have no wood | That they lead to the river, clear of the banks | Generated forests, and a pilot who swims some |
+| One stroke | That she stays out of wood and mud for a whole swim | Steering at random |
+
+The controls, the frame loop, the hints, and the map's drawing and other figures are only tested too. A test reaches the map by swimming a whole forest with the keys. Nobody has yet judged the sound by ear, and no test has real speakers, whose lag may put the sound a little behind the marks.
+
+A proof is about calls that return. Some indexes and sums are checked at run time, such as that an echo fits in its clip, and so is that a position is within 200 meters. The proofs about handing clips to the speaker rely on Stet's experimental model of a page.
 
 **Where the brief was silent**
 
 - Sound bounces once. Leaves and fish hide what's behind them as trunks do, and a leaf that lies over her brow answers at once and blocks the whole click.
 - An echo's delay and side are taken from where her head was when she clicked. An echo always starts before the next click, though it may still be ringing then.
 - She always knows which way the river is, and how far, by a compass and a low rumble. Neither is an echo, and neither gives away the way through.
-- Muting the page doesn't deafen her, so the marks go on.
+- Muting the page doesn't deafen her, so the marks go on. They also go on behind the title, where her clicks aren't played.
+- If the browser is slow to turn the sound on, only the latest clip is played, late, and the next one cuts it off.
 
 ## The code
 
-It's all in site/src.
+It's all in site/src, apart from the script in test/.
 
 | For | See |
 |-|-|
-| The proved rules | `things`, `rays`, `clicks` and `sonar`, in that order |
-| The world | `forest`, `dolphin`, `fish`, `journal` and `hints`, and `swim`, which runs a swim |
+| The proved rules | `things`, `rays`, `clicks`, `sonar` and `swim`, in that order |
+| The world | `forest`, `dolphin`, `fish`, `journal` and `hints` |
 | Sound | `sound/`, where `mix` makes one stereo clip of a click and its echoes |
 | Pictures | `paint/` and `camera` |
 | State and controls | `game`, `input` and `commands` |
