@@ -29,7 +29,7 @@ Everything in the water is a disc on a flat plane, and a click is a fan of thin 
 
 **Proved**
 
-These hold for every frame of a swim, with the whole forest and every fish counted.
+The rules about echoes hold in every frame of a swim, and count the whole forest and every fish.
 
 - **An echo comes from a real surface in the beam.** Its ray is in its source at the echo's distance, and not at any centimeter before. Its delay is the time there and back at 50 m/s, rounded down to a millisecond.
 - **A hidden thing returns nothing.** An echo's ray passes through nothing else on its way, and no mark on the screen or the map is behind any part of the forest, seen from where she clicked. A ray that brings back no echo has met nothing within its reach.
@@ -38,7 +38,7 @@ These hold for every frame of a swim, with the whole forest and every fish count
 - **Every echo goes into its click's sound.** While she swims, each click hands the speaker one clip, mixed from all of that click's echoes and no others. The only other clips are for a catch, a bump, the sunrise and the title's samples.
 - **A faster pace has closer rays and a shorter reach.** At any pace, the rays fill the beam evenly.
 - **No wood grows in a channel,** within 95 cm of the points that mark it out.
-- **A stroke never takes her more than a centimeter into wood or mud,** of the things that it's given within two meters of her.
+- **One step of her movement never takes her more than a centimeter into wood or mud** that's within two meters of her.
 
 **Where the proofs stop, and tests take over**
 
@@ -49,7 +49,7 @@ These hold for every frame of a swim, with the whole forest and every fish count
 | The clip is handed to the speaker | The two channels, the speed of playback, mute, pausing, starting over and a slow start | test/speakers.mjs, which records the built page's Web Audio on a clock of its own |
 | The list of marks | That the canvas draws each where and when it's heard, after a turn too, in its voice's color and fading, and leaves unheard trees and fish dark | Reading pixels |
 | The channels have no wood | That they lead to the river, clear of the banks | Generated forests, and a pilot who swims some |
-| One stroke | That she stays out of wood and mud for a whole swim | Steering at random |
+| One step, among the things that it's given | That she stays out of the forest's wood and mud for a whole swim | Steering at random |
 
 The controls, the frame loop, the hints, and the map's drawing and other figures are only tested too. A test reaches the map by swimming a whole forest with the keys. Nobody has yet judged the sound by ear, and no test has real speakers, whose lag may put the sound a little behind the marks.
 
