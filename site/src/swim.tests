@@ -96,6 +96,13 @@ test "every kind of thing answers, and hides the trunk and the fish behind it" {
     == Set.of([screen])
 }
 
+test "a leaf that lies on her brow doesn't answer, and she hears the trunk ahead" {
+  // Her brow is 28 cm ahead of the start, so it's in the leaf, or just on its edge.
+  leaf = Thing(:leaf, from_start(each(13.0, 20.0, 28.0, 43.0), 0.0), 15.0)
+  trunk = Thing(:trunk, from_start(300.0, 0.0), 50.0)
+  expect first_echoes(among([leaf, trunk])) == first_echoes(among([trunk]))
+}
+
 fn first_echoes(take swim: Swim) -> List<Echo> {
   [:clicked(echoes)] = swim.advance(0, Steering {}, :steady) else panic("not one click")
   echoes
