@@ -112,6 +112,16 @@ pub fn Swim.advance(edit self, ms: u8, steering: Steering, pace: Pace) -> List<E
     if event is :clicked(echoes) { @has_just_sent(pace, echoes) }
   }
 
+  // A click never starts inside a leaf or a fish that answers it, so their echoes are from a
+  // surface. She can't get inside anything else.
+  claim every event in result {
+    if event is :clicked(echoes) {
+      every echo in echoes {
+        if echo.source.kind is :leaf | :fish { echo.distance > 0 }
+      }
+    }
+  }
+
   claim if not is_due {
     @sonar.click == old @sonar.click
       and @sonar.awaited() == (old @sonar).awaited().filter(echo => echo.arrives_at() > @sonar.now)
