@@ -124,19 +124,30 @@ fn first_surface(from: Vector, angle: F64, discs: [(Vector, F64)], margin: F64) 
   nearest
 }
 
+// The discs within reach, without the leaves and fish that are nearer to her brow than `clearance`.
+fn discs_around(swim: Swim, brow: Vector, reach: F64, clearance: F64) -> List<(Vector, F64)> {
+  all = swim.forest.things.map(thing => (thing.kind, thing.center.vector(), F64(thing.radius)))
+    + swim.fish.map(one => (Kind.fish, one.position, 16.0))
+  all.filter_map(((kind, center, radius)) => {
+    gap = center.distance_to(brow) - radius
+    if gap >= reach + 5.0 or (kind is :leaf | :fish and gap < clearance) { return none }
+    some((center, radius))
+  })
+}
+
 // Rounding to whole numbers moves the far end of a ray by less than five centimeters.
 fn check_against_model(swim: Swim, echoes: [Echo]) {
   click = swim.sonar.click else panic("no click")
   (facing, reach) = (swim.dolphin.heading + swim.dolphin.neck, F64(click.pace.reach))
   brow = swim.dolphin.position + polar(facing, 28.0)
-  discs = (
-    swim.forest.things.map(thing => (thing.center.vector(), F64(thing.radius)))
-      + swim.fish.map(one => (one.position, 16.0))
-  ).filter(((center, radius)) => center.distance_to(brow) < reach + radius + 5.0)
+
+  // A leaf or a fish on her brow is brushed aside. Within 1.5 cm of its edge, rounding decides.
+  (possible, certain) =
+    (discs_around(swim, brow, reach, -1.5), discs_around(swim, brow, reach, 1.5))
   for bearing in click.bearings() {
     angle = facing + (F64(bearing) / 10.0).to_radians()
     (earliest, latest) =
-      (first_surface(brow, angle, discs, 5.0), first_surface(brow, angle, discs, -5.0))
+      (first_surface(brow, angle, possible, 5.0), first_surface(brow, angle, certain, -5.0))
     if echoes.first_where(echo => echo.bearing == bearing) is some(echo) {
       expect earliest <= F64(echo.distance) <= latest
       expect Mark.of(echo).position().distance_to(brow + polar(angle, F64(echo.distance))) < 5.0

@@ -40,6 +40,11 @@ pub fn Thing.gap_to(self, position: Vector) -> F64 {
   @center.vector().distance_to(position) - F64(@radius)
 }
 
+pub fn Thing.covers(self, point: Point) -> Bool {
+  (x, y) = (point.x - @center.x, point.y - @center.y)
+  x * x + y * y <= @radius * @radius
+}
+
 // A quick test that lets through everything within `reach` of the point, and a little more.
 pub fn Thing.is_near(self, point: Point, reach: Coordinate) -> Bool {
   (@center.x - point.x).abs() <= reach + @radius and (@center.y - point.y).abs() <= reach + @radius
