@@ -52,6 +52,25 @@ test "a knock is drawn where and when it's heard, and trees that weren't heard a
   expect 10 + silence / 32 == nearest * 40 / 100
 }
 
+test "behind the title, where nothing is heard, nothing is marked" {
+  set_time_limit(2m)
+  var twin = Swim(1)
+  for ms in [0, 250, 240] { _ = twin.advance(u8(ms), Steering {}, :steady) }
+
+  tab = open_tab("/?forest=1")
+  tab.set_frame_rate(20)
+  wait(1s)
+  expect Speaker.play.calls.is_empty() and twin.sonar.marks.size > 10
+  for mark in twin.sonar.marks { expect color_at(tab, mark.position()).a < 60 }
+
+  // She's still there, and looks from side to side.
+  expect color_at(tab, forest.start).a == 255
+  (left, right) = (forest.start + polar(-1.0, 500.0), forest.start + polar(1.0, 500.0))
+  expect color_at(tab, right).a > color_at(tab, left).a
+  wait(3s)
+  expect color_at(tab, right).a < color_at(tab, left).a
+}
+
 // The page, and a twin of its swim that's steered the same way, which says what she has heard.
 data Twins { tab: BrowserTab, twin: Swim, pace: Pace }
 
