@@ -6,6 +6,7 @@ import ./game
 import ./hud { Hud }
 import ./input
 import ./pause { PauseMenu }
+import ./sonar
 import ./sound/soundtrack
 import ./sound/speaker { Speaker, WebAudio }
 import ./title { Title }
@@ -16,6 +17,9 @@ with Speaker = WebAudio {}
 // No other code can play a clip, which might be taken for an echo.
 claim never uses Speaker.play except [soundtrack.play, soundtrack.demonstrate, soundtrack.celebrate]
 claim never uses soundtrack.play except [game.play]
+
+// Only a click can leave marks, and game.play sounds each one. So no other code may send any.
+claim never uses sonar.Sonar.send except [game.play]
 
 view Page() {
   <main class="dark" on.keydown={press(event)} on.keyup={input.release(event)}>
