@@ -35,7 +35,7 @@ The rules about echoes hold in every frame of a swim, and count the whole forest
 - **A hidden thing returns nothing.** An echo's ray passes through nothing else on its way, and no mark on the screen or the map is behind any part of the forest, seen from where she clicked. A ray that brings back no echo has met nothing within its reach. The one exception is a leaf or a fish that lies on her brow as she clicks.
 - **Each echo belongs to exactly one click.** Every echo in the water is from the latest click, and is heard once, before the next click is sent. She sends that in the first frame that she may, however the pace changes, and no ray answers twice.
 - **Marks are only made from what was heard.** Each has the click, bearing, distance and voice of an echo that has already arrived. Every echo leaves one, which stays for six seconds and no longer. The map and the count of trees also have only what has arrived, and a new swim starts with none of it.
-- **Every echo goes into its click's sound.** While she swims, each click hands the speaker one clip, mixed from all of that click's echoes and no others. The only other clips are for a catch, a bump, the sunrise and the title's samples.
+- **Every echo goes into its click's sound.** Each click hands the speaker one clip, mixed from all of that click's echoes and no others, and no code can send a click without that. The only other clips are for a catch, a bump, the sunrise and the title's samples.
 - **A faster pace has closer rays and a shorter reach.** At any pace, the rays fill the beam evenly.
 - **No wood grows in a channel,** within 95 cm of the points that mark it out.
 - **One step of her movement never takes her more than a centimeter into wood or mud** that's within two meters of her.
@@ -60,7 +60,7 @@ A proof is about calls that return. Some indexes and sums are checked at run tim
 - Sound bounces once. Leaves and fish hide what's behind them as trunks do. She brushes aside one that lies on her brow, so that it neither answers nor hides anything.
 - An echo's delay and side are taken from where her head was when she clicked. An echo always starts before the next click, though it may still be ringing then.
 - She always knows which way the river is, and how far, by a compass and a low rumble. Neither is an echo, and neither gives away the way through.
-- Muting the page doesn't deafen her, so the marks go on. They also go on behind the title, where her clicks aren't played.
+- Muting the page doesn't deafen her, so the marks go on.
 - If the browser is slow to turn the sound on, only the latest clip is played, late, and the next one cuts it off.
 
 ## The code

@@ -3,7 +3,6 @@ import router
 import widgets/toasts
 import ./camera { Camera, Screen }
 import ./clicks { Pace }
-import ./dolphin { Steering }
 import ./forest { Seed }
 import ./hints { Guide, hint_ms }
 import ./input
@@ -69,9 +68,7 @@ pub fn toggle_sound() {
 
 pub fn advance(ms: u8, screen: Screen) {
   match @phase {
-    // Behind the title, she looks from side to side by herself.
-    :title =>
-      _ = @swim.advance(ms, Steering { look: (F64(@swim.sonar.now) / 900.0).sin() }, :steady)
+    :title => @swim.look_around(ms)
     :swimming => play(ms, screen)
     :paused | :arrived => {}
   }

@@ -103,6 +103,12 @@ spec fn Swim.has_just_sent(self, pace: Pace, echoes: [Echo]) -> Bool {
     and @answers(click, echoes)
 }
 
+// She waits where she is without clicking, and swings her head in time with her tail.
+pub fn Swim.look_around(edit self, ms: u8) {
+  steering = Steering { look: (@dolphin.stroke / 2.0).sin() }
+  _ = @dolphin.swim(F64(ms) / 1000.0, steering, @forest.things)
+}
+
 // A click is only sent at the very end, so that its sound can be started at its `sent_at`.
 pub fn Swim.advance(edit self, ms: u8, steering: Steering, pace: Pace) -> List<Event> {
   claim identical(@forest, old @forest) and @sonar.now == old @sonar.now + ms

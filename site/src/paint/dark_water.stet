@@ -2,7 +2,7 @@
 // forest, and a Sonar keeps its unheard echoes private.
 import browser
 import ../camera { Camera, Screen }
-import ../clicks { Click, half_beam, sound_speed, to_radians }
+import ../clicks { Click, Pace, half_beam, sound_speed, to_radians }
 import ../dolphin { Dolphin }
 import ../sonar { Sonar }
 import ../vector { Vector, polar }
@@ -29,11 +29,8 @@ pub fn paint(
   pen.translate(-camera.focus.x, -camera.focus.y)
 
   fill_glow(pen, dolphin.spine[2], 420.0, "190 96 50", 0.3)
-  if sonar.click is some(click) {
-    paint_beam(pen, dolphin, F64(click.pace.reach))
-    paint_wave(pen, click, sonar)
-  }
-
+  paint_beam(pen, dolphin, F64((sonar.click?.pace else Pace.steady).reach))
+  if sonar.click is some(click) { paint_wave(pen, click, sonar) }
   paint_wake(pen, wake)
   for mark in sonar.marks { marks.paint(pen, mark, F64(sonar.now - mark.heard_at())) }
 
