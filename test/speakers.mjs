@@ -133,6 +133,54 @@ test("if the sound is slow to start, no echo is heard after a later click than i
   }
 });
 
+// At the start of this forest, each click's last echo comes after 477 to 479 ms.
+test("a click that sounds a little late is heard out, and the next ones catch up", async () => {
+  const unbroken = await recordUnbroken();
+  const late = await record(async person => {
+    await person.click("Dive in");
+    person.stallSpeakers(50);
+    await person.wait(2600);
+  });
+
+  for (const ear of ["left", "right"]) {
+    assertSameEchoes(part(late[ear], 50, 530), part(unbroken[ear], 0, 480));
+    assert.deepEqual(clicks(late[ear]).slice(4), [2000, 2500]);
+  }
+});
+
+test("if the sound is slow to come back after a pause, the held echoes don't follow the next click", async () => {
+  const unbroken = await recordUnbroken();
+  const late = await record(async person => {
+    await person.click("Dive in");
+    await person.wait(600);
+    await person.click("Pause");
+    person.delaySpeakers(300);
+    await person.click("Swim on");
+    await person.wait(900);
+  });
+
+  // No echo rings for more than 180 ms.
+  for (const ear of ["left", "right"]) {
+    assertSameEchoes(part(late[ear], 1180), part(unbroken[ear], 1180));
+  }
+});
+
+test("one sample's echoes don't follow the click of another", async () => {
+  const alone = await record(async person => {
+    await person.click("Mud thuds");
+    await person.wait(600);
+  });
+
+  const second = await record(async person => {
+    await person.click("Fish chirp");
+    await person.wait(100);
+    await person.click("Mud thuds");
+    await person.wait(600);
+  });
+
+  for (const ear of ["left", "right"]) assertSameEchoes(part(second[ear], 100), alone[ear]);
+});
+
 test("when she looks to the right, the river rumbles in her left ear", async () => {
   const { left, right } = await record(async person => {
     await person.click("Dive in");

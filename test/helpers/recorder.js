@@ -8,7 +8,7 @@
   const settle = () => new Promise(resolve => setTimeout(resolve));
 
   let context, rendering, now = 0, rendered = 0;
-  let isRunning = false, wakesAt = 0, wakers = [], frameRequests = [];
+  let isRunning = false, wakesAt = 0, stalledUntil = 0, wakers = [], frameRequests = [];
 
   // For each frame, where its sound is in what's been rendered, or null if the speakers were off.
   const tape = [];
@@ -32,8 +32,9 @@
   };
 
   async function renderFrame() {
-    tape.push(isRunning ? rendered : null);
-    if (!isRunning) return;
+    const isPlaying = isRunning && now >= stalledUntil;
+    tape.push(isPlaying ? rendered : null);
+    if (!isPlaying) return;
     rendered += frameSize;
 
     // The time is rounded up to a block of samples, so ask for one just short of the block's end.
@@ -73,6 +74,10 @@
 
     // The browser takes this long to turn the sound on, as it may with wireless headphones.
     delaySpeakers(ms) { wakesAt = now + ms; },
+
+    // The sound falls this far behind the frames, with no sign of it but its clock. That happens
+    // when the speakers stall, or when a frame's code runs late.
+    stallSpeakers(ms) { stalledUntil = now + ms; },
   };
 
   window.record = async steps => {
