@@ -181,6 +181,50 @@ test("one sample's echoes don't follow the click of another", async () => {
   for (const ear of ["left", "right"]) assertSameEchoes(part(second[ear], 100), alone[ear]);
 });
 
+// A few seconds of pauses, stalls and slow starts, as the code for a person's steps.
+function drawTrouble(seed) {
+  const below = limit => (seed = (seed * 48271) % 2147483647) % limit;
+  const time = mostMs => 50 * (1 + below(mostMs / 50));
+  const steps = [`person.delaySpeakers(${below(2) * time(800)})`, `await person.click("Dive in")`];
+  for (let i = 0; i < 10; i++) {
+    if (below(3) > 0) {
+      steps.push(`person.stallSpeakers(${time(below(2) ? 100 : 600)})`);
+    } else {
+      steps.push(`await person.click("Pause")`, `person.delaySpeakers(${time(600)})`);
+      steps.push(`await person.click("${below(4) ? "Swim on" : "Start over"}")`);
+    }
+
+    steps.push(`await person.wait(${time(600)})`);
+  }
+
+  return steps.join(";\n");
+}
+
+for (let seed = 1; seed <= 5; seed++) {
+  test(`however the sound lags, one click is heard at a time, and in order (${seed})`, async () => {
+    const { left } = await record(`async person => {
+      person.labelClicks(477);
+      ${drawTrouble(seed)};
+      await person.wait(2000);
+    }`);
+
+    // How long each click was heard, in milliseconds.
+    const heard = new Map();
+    for (let ms = 0, latest = 0; ms < left.length / samplesPerMs; ms++) {
+      const level = Math.round(left[(ms + 0.5) * samplesPerMs]);
+      if (level === 0) continue;
+      const click = Math.log2(level);
+      assert(Number.isInteger(click) && click >= latest, `clicks ${level.toString(2)} at ${ms} ms`);
+      heard.set(click, (heard.get(click) ?? 0) + 1);
+      latest = click;
+    }
+
+    // Once the trouble is over, none is left out or cut short. The tape ends during the last.
+    const last = Math.max(...heard.keys());
+    assert.deepEqual([heard.get(last - 2), heard.get(last - 1)], [477, 477]);
+  });
+}
+
 test("when she looks to the right, the river rumbles in her left ear", async () => {
   const { left, right } = await record(async person => {
     await person.click("Dive in");

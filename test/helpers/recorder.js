@@ -2,7 +2,7 @@
 // tape in place of the speakers, and moves that and the frames on together. So a recording is the
 // same however slow the machine is.
 {
-  const samplesPerMs = 64, frameMs = 50, longestMs = 8000;
+  const samplesPerMs = 64, frameMs = 50, longestMs = 8000, clickSeconds = 0.95;
   const frameSize = frameMs * samplesPerMs;
   const { resume, suspend } = OfflineAudioContext.prototype;
   const settle = () => new Promise(resolve => setTimeout(resolve));
@@ -78,6 +78,19 @@
     // The sound falls this far behind the frames, with no sign of it but its clock. That happens
     // when the speakers stall, or when a frame's code runs late.
     stallSpeakers(ms) { stalledUntil = now + ms; },
+
+    // In place of its own sound, the nth click holds a level of 2^n for `ms`, and is then silent. So
+    // the tape says which clicks are sounding at any moment.
+    labelClicks(ms) {
+      const { copyToChannel } = AudioBuffer.prototype;
+      let count = 0;
+      AudioBuffer.prototype.copyToChannel = function (samples, channel) {
+        const isClick = this.duration === clickSeconds;
+        if (isClick && channel === 0) count++;
+        const label = samples.map((_, i) => (i < ms * this.sampleRate / 1000 ? 2 ** count : 0));
+        copyToChannel.call(this, isClick ? label : samples, channel);
+      };
+    },
   };
 
   window.record = async steps => {
