@@ -46,7 +46,7 @@ The rules about echoes hold in every frame of a swim, and count the whole forest
 |-|-|-|
 | A click's place and angle, and its rays in whole numbers | The sines and cosines that find her brow, aim each ray and place each mark, and the rounding to centimeters | A model in plain trigonometry, which agrees to 5 cm all the way through two forests |
 | Each echo is passed to the mixer | Its delay in the clip, the louder and earlier ear, the voice of each kind of thing, and silence from open water | Measuring the samples |
-| The clip is handed to the speaker | The two channels, the speed of playback, mute, pausing, starting over and a slow start | test/speakers.mjs, which records the built page's Web Audio on a clock of its own |
+| The clip is handed to the speaker | The two channels, the speed of playback, mute, pausing, starting over, and one click at a time when the sound lags | test/speakers.mjs, which records the built page's Web Audio on a clock of its own |
 | The list of marks | That the canvas draws each where and when it's heard, after a turn too, in its voice's color and fading, and leaves unheard trees and fish dark | Reading pixels |
 | The channels have no wood | That they lead to the river, clear of the banks | Generated forests, and a pilot who swims some |
 | One step, among the things that it's given | That she stays out of the forest's wood and mud for a whole swim | Steering at random |
@@ -61,7 +61,7 @@ A proof is about calls that return. Some indexes and sums are checked at run tim
 - An echo's delay and side are taken from where her head was when she clicked. An echo always starts before the next click, though it may still be ringing then.
 - She always knows which way the river is, and how far, by a compass and a low rumble. Neither is an echo, and neither gives away the way through.
 - Muting the page doesn't deafen her, so the marks go on.
-- If the browser is slow to turn the sound on, only the latest clip is played, late, and the next one cuts it off.
+- If the sound falls behind the swim, a click waits up to a tenth of a second for the last one's echoes. If it's further behind than that, as when the browser is slow to turn it on, they're cut off.
 
 ## The code
 

@@ -1,7 +1,7 @@
 // Mixes a click and all of its echoes into one stereo clip. That ties each echo to its own click,
 // and keeps its delay exact however the browser's frames fall.
 import math { pi }
-import ../clicks { Echo, half_beam }
+import ../clicks { Echo, half_beam, round_trip }
 import ./synth { Instrument, Orchestra, samples_per_ms, tone_ms }
 
 // Sound from the edge of the beam reaches the far ear this much later.
@@ -10,7 +10,8 @@ const ear_lag_ms = 0.6
 // Echoes that are this many centimeters apart, or fewer, blend into one sound.
 const blend_range = 40
 
-pub data Clip { left: List<F32>, right: List<F32> }
+// A click's clip has `last_echo_ms`, the delay of its last echo, which is 0 in open water.
+pub data Clip { left: List<F32>, right: List<F32>, last_echo_ms: Int? = none }
 
 pub fn Clip.centered(samples: [F32]) -> Clip { Clip { left: samples, right: samples } }
 
@@ -18,6 +19,8 @@ pub fn click_with(echoes: [Echo], orchestra: Orchestra) -> Clip {
   // Each echo is mixed in, and nothing else is.
   claim Clip.add.calls.size == echoes.size
   claim every echo in echoes { Clip.add(echo: echo) called }
+  claim result.last_echo_ms is some(last)
+    and every echo in echoes { echo.arrives_at() - echo.click.sent_at <= last }
 
   var samples = synth.click()
   samples.grow_by(tone_ms * samples_per_ms - samples.size, 0.0)
@@ -28,6 +31,7 @@ pub fn click_with(echoes: [Echo], orchestra: Orchestra) -> Clip {
 
   soften(edit clip.left)
   soften(edit clip.right)
+  clip.last_echo_ms = echoes.map(echo => round_trip(echo.distance)).max() else 0
   clip
 }
 

@@ -17,13 +17,21 @@ pub port Speaker {
   place_river(level: F64, side: F64)
 }
 
+// The speakers have their own clock, in seconds, which may fall behind the swim's. A click then
+// waits up to this long for the last one's echoes, and leaves a small gap after them.
+const longest_wait = 0.1
+const click_gap = 0.005
+
+data Playing { source: AudioBufferSourceNode, ends_at: F64 }
+
 type Rig {
   context: AudioContext,
   volume: GainNode,
   clips: GainNode,
   river_level: GainNode,
   river_side: StereoPannerNode,
-  late_clip: AudioBufferSourceNode? = none,
+  playing: List<Playing> = [],
+  next_click_at: F64 = 0.0,
 }
 
 var rig: Rig? = none
@@ -34,7 +42,7 @@ pub WebAudio is Speaker {
   fn turn_on(self) { start() }
   fn play(self, clip: Clip) { play_clip(clip) }
   fn hold(self) { set_running(false) }
-  fn drop_clips(self) { unplug_clips() }
+  fn drop_clips(self) { stop_clips() }
 
   fn set_muted(self, is_muted: Bool) {
     set_volume(if is_muted { 0.0 } else { 1.0 })
@@ -62,6 +70,7 @@ action set_running(is_running: Bool) {
 
 fn Rig.new(context: AudioContext) -> Rig {
   volume = GainNode(context)
+  clips = GainNode(context)
   river = AudioBufferSourceNode(
     context,
     buffer: buffer_of(Clip.centered(synth.noise(3000))),
@@ -74,15 +83,10 @@ fn Rig.new(context: AudioContext) -> Rig {
   rumble.connect(river_level)
   river_level.connect(river_side)
   river_side.connect(volume)
+  clips.connect(volume)
   volume.connect(context.destination)
   river.start()
-  Rig { context, volume, clips: input_to(volume), river_level, river_side }
-}
-
-fn input_to(volume: GainNode) -> GainNode {
-  input = GainNode(volume.context)
-  input.connect(volume)
-  input
+  Rig { context, volume, clips, river_level, river_side }
 }
 
 fn buffer_of(clip: Clip) -> AudioBuffer {
@@ -96,35 +100,47 @@ fn buffer_of(clip: Clip) -> AudioBuffer {
   buffer
 }
 
-// A clip starts late if the browser hasn't turned the sound on yet. The next one then cuts it off,
-// or its echoes would follow the wrong click.
 fn play_clip(clip: Clip) {
   if edit @rig is some(rig) {
-    if rig.late_clip.take() is some(late) { cut_off(late) }
     source = AudioBufferSourceNode(rig.context, buffer: buffer_of(clip))
+    now = rig.context.current_time
+    starts_at = if clip.last_echo_ms is some(ms) { rig.take_turn(now, ms) } else { now }
     source.connect(rig.clips)
-    source.start()
-    if rig.context.state != :running { rig.late_clip = source }
+    source.start(starts_at)
+    seconds = F64(clip.left.size) / F64(synth.samples_per_ms * 1000)
+    rig.playing.retain(earlier => earlier.ends_at > now)
+    rig.playing.push(Playing { source, ends_at: starts_at + seconds })
   }
 }
 
+// Returns when a click may start, so that no echo of an earlier one follows it. If that would be
+// too long to wait, as it is while the sound is off, they're cut off.
+fn Rig.take_turn(edit self, now: F64, last_echo_ms: Int) -> F64 {
+  if @next_click_at > now + longest_wait { @cut_off() }
+  starts_at = max(now, @next_click_at)
+  @next_click_at = starts_at + F64(last_echo_ms) / 1000.0 + click_gap
+  starts_at
+}
+
+fn stop_clips() {
+  if edit @rig is some(rig) { rig.cut_off() }
+}
+
 // While the sound is off, a source never ends, and the browser would keep its samples for good.
-fn cut_off(source: AudioBufferSourceNode) {
-  source.stop()
-  source.buffer = none
+fn Rig.cut_off(edit self) {
+  for one in @playing {
+    one.source.stop()
+    one.source.buffer = none
+  }
+
+  @playing.clear()
+  @next_click_at = 0.0
 }
 
 fn move_river(level: F64, side: F64) {
   if @rig is some(rig) {
     rig.river_level.gain.set_target_at_time(0.4 * level, rig.context.current_time, 0.5)
     rig.river_side.pan.set_target_at_time(side, rig.context.current_time, 0.15)
-  }
-}
-
-fn unplug_clips() {
-  if edit @rig is some(rig) {
-    rig.clips.disconnect()
-    rig.clips = input_to(rig.volume)
   }
 }
 
