@@ -37,3 +37,16 @@ test "as she turns right, the compass swings left" {
   wait(3s)
   expect (tab.attribute(css(".compass"), "style") else "").contains("-54deg")
 }
+
+// A browser doesn't make a click of a tap while another finger is down.
+fn tap_with_other_thumb(tab: BrowserTab, label: Str) {
+  tab.finger_down(label, 15.0, 15.0, finger: 2)
+  tab.finger_up(finger: 2)
+}
+
+test "the other thumb can change her pace while the stick is held" {
+  tab = dive_on_a_phone()
+  tab.finger_down(css(".stick"), 66.0, 10.0)
+  tap_with_other_thumb(tab, "Quick")
+  expect tab.texts(css(".paces [aria-pressed=true] b")) == ["Quick"]
+}
