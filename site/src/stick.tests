@@ -50,3 +50,31 @@ test "the other thumb can change her pace while the stick is held" {
   tap_with_other_thumb(tab, "Quick")
   expect tab.texts(css(".paces [aria-pressed=true] b")) == ["Quick"]
 }
+
+// What the page shows after each button of the swim is pressed in turn.
+fn screens_after(tab: BrowserTab, press: fn(Str)) -> List<Text> {
+  labels = ["Slow", "Quick", "Buzz", "Steady", "Mute", "Pause"]
+  expect tab.count(css(".hud button")) == labels.size
+  var screens = List<Text>()
+  for label in labels {
+    press(label)
+    screens.push(tab.screen())
+  }
+
+  screens
+}
+
+test "a tap on any button does what one click does, wherever the other thumb is" {
+  set_time_limit(2m)
+  with_mouse = dive_on_a_phone()
+  clicked = screens_after(with_mouse, label => with_mouse.click(label))
+  with_mouse.close()
+  expect Set.of(clicked).size == clicked.size
+
+  tab = dive_on_a_phone()
+  if each(none, some(".stick"), some("#water")) is some(held) {
+    tab.finger_down(css(held), 66.0, 30.0)
+  }
+
+  expect screens_after(tab, label => tap_with_other_thumb(tab, label)) == clicked
+}
