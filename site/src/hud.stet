@@ -24,24 +24,24 @@ pub view Hud() {
       <b>"{@meters} m"</b> " to the river"
     </p>
     <div class="buttons">
-      <button
+      <Button
         class="ghost icon"
         aria-label={@sound_label}
         data-tip={@sound_label}
         data-tip-keys="M"
-        on.click={game.toggle_sound()}
+        on.press={game.toggle_sound()}
       >
         <Icon name={if game.is_muted { icons.volume_x } else { icons.volume_2 }}/>
-      </button>
-      <button
+      </Button>
+      <Button
         class="ghost icon"
         aria-label="Pause"
         data-tip="Pause"
         data-tip-keys="Esc"
-        on.click={game.pause()}
+        on.press={game.pause()}
       >
         <Icon name={icons.pause}/>
-      </button>
+      </Button>
     </div>
     <Paces/>
   </div>
@@ -53,16 +53,22 @@ view Paces() {
   <div class="paces" role="group" aria-label="How fast she clicks, and how far she hears">
     <span class="wide-only">"Click rate and reach"</span>
     for pace in Pace.all {
-      <button
+      <Button
         class="plain"
         aria-label={pace.label}
         aria-pressed={pace == game.pace}
-        on.click={game.choose_pace(pace)}
+        on.press={game.choose_pace(pace)}
       >
         <kbd class="for-keys">{Int(pace) + 1}</kbd>
         <b>{pace.label}</b>
         <small>"{pace.reach / 100} m"</small>
-      </button>
+      </Button>
     }
   </div>
+}
+
+// A browser makes no click of a tap while the other thumb is down. So this takes the end of every
+// touch as a press, and prevents the click that might follow.
+view Button(on.press, children: view(), ...button) {
+  <button ... on.click={on.press()} on.touchend.prevent={on.press()}>children()</button>
 }
