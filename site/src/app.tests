@@ -175,3 +175,13 @@ test "random presses don't break the page" {
   set_time_limit(3m)
   dive().run_random_steps(25)
 }
+
+test "holding Escape down leaves her paused" {
+  tab = dive()
+  tab.key_down("escape")
+  tab.key_repeat("escape")
+  expect tab.is_visible("Coming up for air")
+  tab.key_up("escape")
+  tab.press("escape")
+  expect not tab.is_visible("Coming up for air")
+}
