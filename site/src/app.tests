@@ -185,3 +185,25 @@ test "holding Escape down leaves her paused" {
   tab.press("escape")
   expect not tab.is_visible("Coming up for air")
 }
+
+test "a key that's held as the pause menu opens or closes does nothing more" {
+  set_time_limit(3m)
+  (key, is_opening) = (each("escape", "enter", "space"), each(true, false))
+  tab = dive()
+  tab.focus("Pause")
+  if not is_opening { tab.click("Pause") }
+
+  // Some of these keys open or close it themselves, and the mouse does it for the rest.
+  tab.key_down(key)
+  if tab.is_visible("Coming up for air") != is_opening {
+    tab.click(if is_opening { "Pause" } else { "Swim on" })
+  }
+
+  for _ in 0..3 {
+    tab.key_repeat(key)
+    expect tab.is_visible("Coming up for air") == is_opening
+  }
+
+  tab.key_up(key)
+  expect tab.is_visible("Coming up for air") == is_opening
+}
