@@ -5,7 +5,7 @@ import ./commands
 import ./game
 
 pub view PauseMenu() {
-  <Dialog aria-label="Paused" on.close={game.resume()}>
+  <Dialog aria-label="Paused" on.close={game.resume()} on.keydown={ignore_repeat(event)}>
     <h2>"Coming up for air"</h2>
     <p>
       "Swim with W, A, S and D, or the arrow keys. Turn her head with the pointer, or with Q and E. Hold Space for a buzz."
@@ -17,4 +17,9 @@ pub view PauseMenu() {
       <button on.click={game.dive_into_new_forest()}>"New forest"</button>
     </div>
   </Dialog>
+}
+
+// A key that's still held from the swim would close the menu as soon as it repeats.
+fn ignore_repeat(event: KeyEvent) {
+  if event.repeat and event.key is "Escape" | " " { event.prevent_default() }
 }
