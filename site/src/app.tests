@@ -19,6 +19,19 @@ test "the beam swings to the side that the pointer is on" {
   expect tab.color_at(water, 840.0, 600.0).a < tab.color_at(water, 440.0, 600.0).a
 }
 
+test "after Q or E, she looks straight ahead, though the pointer was left to one side" {
+  set_time_limit(2m)
+  tab = dive()
+  wait(1s)
+  tab.point_at(css("#water"), 1100.0, 590.0)
+  tab.press(each("q", "e"))
+  wait(1s)
+
+  // The river is dead ahead, so it's in neither ear.
+  calls = Speaker.place_river.calls
+  expect calls[calls.size - 1].args.side.abs() < 0.01
+}
+
 test "the title is silent until a sample is asked for" {
   tab = open_tab("/")
   wait(1s)
