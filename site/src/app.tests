@@ -26,10 +26,40 @@ test "after Q or E, she looks straight ahead, though the pointer was left to one
   tab.point_at(css("#water"), 1100.0, 590.0)
   tab.press(each("q", "e"))
   wait(1s)
+  expect river_side().abs() < 0.01
+}
 
-  // The river is dead ahead, so it's in neither ear.
+// Until her body turns, this is 0 if she looks ahead, and 0.8 if she looks square to her left.
+fn river_side() -> F64 {
   calls = Speaker.place_river.calls
-  expect calls[calls.size - 1].args.side.abs() < 0.01
+  calls[calls.size - 1].args.side
+}
+
+test "her head goes by the pointer or the keys, whichever turned it last" {
+  set_time_limit(3m)
+  tab = dive()
+  tab.press("4")
+  wait(1s)
+
+  // Each of the pointer's sides, Q and E comes after each of the others. W doesn't turn her head.
+  for step in "<>qe<q<e>eq><w".chars {
+    before = river_side()
+    match step {
+      '<' => tab.point_at(css("#water"), 100.0, 599.0)
+      '>' => tab.point_at(css("#water"), 1100.0, 599.0)
+      else => tab.press("{step}")
+    }
+
+    wait(700ms)
+    expected = match step {
+      '<' => 0.8
+      '>' => -0.8
+      'w' => before
+      else => 0.0
+    }
+
+    expect river_side().is_near(expected, 0.01)
+  }
 }
 
 test "the title is silent until a sample is asked for" {
