@@ -7,7 +7,7 @@ It's best with headphones. All of the sound is synthesized by the page.
 | To | Use |
 |-|-|
 | Swim, back up and turn | W, A, S and D, the arrow keys, or the stick on a touch screen |
-| Turn her head | The pointer, a finger on the water, or Q and E |
+| Turn her head | The pointer, a finger on the water, or Q and E, whichever was used last |
 | Click faster or slower | 1 to 4, or the buttons. Hold Space for a buzz |
 | Catch a fish | Touch it with her beak |
 | Pause, or mute | Escape, or M |

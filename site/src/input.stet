@@ -26,8 +26,12 @@ pub fn press(event: KeyEvent) {
   // A Mac doesn't report keys that are let go while Command is down.
   if event.meta { release_all() }
   if event.ctrl or event.meta or event.alt { return }
-  @held_keys[event.code] = control_of(event.code) else return
+  control = control_of(event.code) else return
+  @held_keys[event.code] = control
   event.prevent_default()
+
+  // The keys keep her head until the pointer moves again, or they could never point it ahead.
+  if control is :look_left | :look_right { @pointer = none }
 }
 
 pub fn release(event: KeyEvent) {
