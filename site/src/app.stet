@@ -9,6 +9,7 @@ import ./pause { PauseMenu }
 import ./sonar
 import ./sound/soundtrack
 import ./sound/speaker { Speaker, WebAudio }
+import ./swim
 import ./title { Title }
 import ./water { Water }
 
@@ -18,8 +19,10 @@ with Speaker = WebAudio {}
 claim never uses Speaker.play except [soundtrack.play, soundtrack.demonstrate, soundtrack.celebrate]
 claim never uses soundtrack.play except [game.play]
 
-// Only a click can leave marks, and game.play sounds each one. So no other code may send any.
-claim never uses sonar.Sonar.send except [game.play]
+// Only a click can leave marks. Swim.advance reports each one, and game.play sounds what it
+// reports.
+claim never uses sonar.Sonar.send except [swim.Swim.advance]
+claim never uses swim.Swim.advance except [game.play]
 
 view Page() {
   <main class="dark" on.keydown={press(event)} on.keyup={input.release(event)}>
