@@ -14,6 +14,12 @@ It's best with headphones. All of the sound is synthesized by the page.
 
 Each forest grows from a number, which is kept in the address, so a link such as `?forest=1` shares it.
 
+## Questions for the owner
+
+- **Should the marks follow her hearing, or the player's speakers?** They follow hers. So they go on while the page is muted or the browser's sound is off, and they run ahead of speakers that lag, as wireless ones do. The other way is to delay them by that lag and hold the swim until the sound is on, which leaves nothing to swim by when muted.
+- **May she know where the river is without an echo?** A compass, a distance and a low rumble always tell her, though none gives away the way through. The other way is to keep only the rumble.
+- **Should a swim outlast a reload?** Only the forest's number does. The path and the map are lost, and New forest replaces the number in the address, so Back doesn't return to it.
+
 ## Running it
 
     stet run --watch    # serves it, and prints its address
@@ -29,9 +35,9 @@ Everything in the water is a disc on a flat plane, and a click is a fan of thin 
 
 **Proved**
 
-The rules about echoes hold in every frame of a swim, and count the whole forest and every fish.
+The rules about echoes hold in every frame of a swim, and count the whole forest and every fish. Here an echo is heard when it reaches her, by the swim's clock. When it reaches the speakers is only tested.
 
-- **An echo comes from a real surface in the beam.** Its ray is in its source at the echo's distance, and not at any centimeter before. It never starts inside a leaf or a fish that answers it, and that it never starts inside wood or mud is only tested. Its delay is the time there and back at 50 m/s, rounded down to a millisecond.
+- **An echo comes from a real surface in the beam.** Its ray is in its source at the echo's distance, and not at any centimeter before. It never starts inside a leaf or a fish that answers it. That it never starts inside wood or mud is only tested. Its delay is the time there and back at 50 m/s, rounded down to a millisecond.
 - **A hidden thing returns nothing.** An echo's ray passes through nothing else on its way, and no mark on the screen or the map is behind any part of the forest, seen from where she clicked. A ray that brings back no echo has met nothing within its reach. The one exception is a leaf or a fish that lies on her brow as she clicks.
 - **Each echo belongs to exactly one click.** Every echo in the water is from the latest click, and is heard once, before the next click is sent. She sends that in the first frame that she may, however the pace changes, and no ray answers twice.
 - **Marks are only made from what was heard.** Each has the click, bearing, distance and voice of an echo that has already arrived. Every echo leaves one, which stays for six seconds and no longer. The map and the count of trees also have only what has arrived, and a new swim starts with none of it.
@@ -51,7 +57,7 @@ The rules about echoes hold in every frame of a swim, and count the whole forest
 | The channels have no wood | That they lead to the river, clear of the banks | Generated forests, and a pilot who swims some |
 | One step, among the things that it's given | That she stays out of the forest's wood and mud for a whole swim | Steering at random |
 
-The controls, the frame loop, the hints, and the map's drawing and other figures are only tested too. A test reaches the map by swimming a whole forest with the keys. Nobody has yet judged the sound by ear, and no test has real speakers, whose lag may put the sound a little behind the marks.
+The controls, the frame loop, the hints, and the map's drawing and other figures are only tested too. A test reaches the map by swimming a whole forest with the keys. Nobody has yet judged the sound by ear, and no test has real speakers.
 
 A proof is about calls that return. Some indexes and sums are checked at run time, such as that an echo fits in its clip, and so is that a position is within 200 meters. The proofs about handing clips to the speaker rely on Stet's experimental model of a page.
 
@@ -59,8 +65,6 @@ A proof is about calls that return. Some indexes and sums are checked at run tim
 
 - Sound bounces once. Leaves and fish hide what's behind them as trunks do. She brushes aside one that lies on her brow, so that it neither answers nor hides anything.
 - An echo's delay and side are taken from where her head was when she clicked. An echo always starts before the next click, though it may still be ringing then.
-- She always knows which way the river is, and how far, by a compass and a low rumble. Neither is an echo, and neither gives away the way through.
-- Muting the page doesn't deafen her, so the marks go on.
 - If the sound falls behind the swim, a click waits up to a tenth of a second for the last one's echoes. If it's further behind than that, as when the browser is slow to turn it on, they're cut off.
 
 ## The code
