@@ -14,11 +14,25 @@ It's best with headphones. All of the sound is synthesized by the page.
 
 Each forest grows from a number, which is kept in the address, so a link such as `?forest=1` shares it.
 
-## Questions for the owner
+## A journey
 
-- **Should the marks follow her hearing, or the player's speakers?** They follow hers. So they go on while the page is muted or the browser's sound is off, and they run ahead of speakers that lag, as wireless ones do. The other way is to delay them by that lag and hold the swim until the sound is on, which leaves nothing to swim by when muted.
-- **May she know where the river is without an echo?** A compass, a distance and a low rumble always tell her, though none gives away the way through. The other way is to keep only the rumble.
-- **Should a swim outlast a reload?** Only the forest's number does. The path and the map are lost, and New forest replaces the number in the address, so Back doesn't return to it.
+"Dive in" starts a free swim, which she can't fail. "Begin a journey" starts five legs, in the title's forest and the next four numbers, with 1 after 99999.
+
+| Leg | Full strength | Marks stop at |
+|-|-|-|
+| 1 | 180 s | 18 m |
+| 2 | 160 s | 10 m |
+| 3 | 140 s | 7 m |
+| 4 | 120 s | 5 m |
+| 5 | 100 s | 3 m |
+
+- **Strength.** Every try starts at full strength, which drains with the swim's clock, and never while paused. A bump costs 5 s, and a fish restores 15 s, up to full. With 20 s or less, the bar warns and a heartbeat sounds.
+- **Murk.** An echo from beyond the leg's limit leaves no mark on the water. It still sounds, and counts for the map, the trees heard and the hints.
+- **Running out.** At zero she rests, unless she reaches the river at that moment. The map then has only her path and what she heard, and she may try again without limit.
+- **Times.** A leg's time is that of its successful try, rounded down to whole seconds. Leg 5 ends with the five times, their total and this browser's best total.
+- **Keeping it.** The browser keeps the journey, and each leg as she arrives, if it's the one that the kept journey awaits. The title offers to continue, and asks before another journey loses a finished leg. A completed journey leaves only the best total, and a free swim changes nothing that's kept. Unreadable data counts as none. If the browser won't save, the journey plays on, and the page says so.
+
+The pause menu and every end screen lead back to the title. M and 1 to 4 work in the pause menu too.
 
 ## Running it
 
@@ -61,9 +75,16 @@ The controls, the frame loop, the hints, and the map's drawing and other figures
 
 A proof is about calls that return. Some indexes and sums are checked at run time, such as that an echo fits in its clip, and so is that a position is within 200 meters. The proofs about handing clips to the speaker rely on Stet's experimental model of a page.
 
+**Settled by the owner**
+
+- Marks follow her hearing, and not the player's speakers. So they go on while the page is muted, and run ahead of speakers that lag.
+- A compass, a distance and a low rumble always tell her where the river is.
+- Only a journey outlasts a reload. A swim's path and map don't.
+- She brushes aside a leaf or a fish that lies on her brow, so that it neither answers nor hides anything.
+
 **Where the brief was silent**
 
-- Sound bounces once. Leaves and fish hide what's behind them as trunks do. She brushes aside one that lies on her brow, so that it neither answers nor hides anything.
+- Sound bounces once. Leaves and fish hide what's behind them as trunks do.
 - An echo's delay and side are taken from where her head was when she clicked. An echo always starts before the next click, though it may still be ringing then.
 - If the sound falls behind the swim, a click waits up to a tenth of a second for the last one's echoes. If it's further behind than that, as when the browser is slow to turn it on, they're cut off.
 
