@@ -250,3 +250,16 @@ test "a key that's held as the pause menu opens or closes does nothing more" {
   tab.key_up(key)
   expect tab.is_visible("Coming up for air") == is_opening
 }
+
+test "M and 1 to 4 work in the pause menu, and leave it open" {
+  (key, pace) = each(("1", "Slow"), ("2", "Steady"), ("3", "Quick"), ("4", "Buzz"))
+  tab = dive()
+  tab.press(if key == "1" { "2" } else { "1" })
+  tab.press("escape")
+  tab.press("m")
+  tab.press(key)
+  expect tab.is_visible("Coming up for air")
+  tab.press("enter")
+  expect Speaker.set_muted.calls.map(call => call.args.is_muted) == [true]
+  expect tab.is_visible("Unmute") and tab.texts(css(".paces [aria-pressed=true] b")) == [pace]
+}

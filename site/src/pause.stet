@@ -5,7 +5,7 @@ import ./commands
 import ./game
 
 pub view PauseMenu() {
-  <Dialog aria-label="Paused" on.close={game.resume()} on.keydown={ignore_repeat(event)}>
+  <Dialog aria-label="Paused" on.close={game.resume()} on.keydown={press(event)}>
     <h2>"Coming up for air"</h2>
     <p>
       "Swim with W, A, S and D, or the arrow keys. Turn her head with the pointer, or with Q and E. Hold Space for a buzz."
@@ -19,7 +19,10 @@ pub view PauseMenu() {
   </Dialog>
 }
 
-// A key that's still held from the swim would close the menu as soon as it repeats.
-fn ignore_repeat(event: KeyEvent) {
+fn press(event: KeyEvent) {
+  // A key that's still held from the swim would close the menu as soon as it repeats.
   if event.repeat and event.key is "Escape" | " " { event.prevent_default() }
+
+  // Escape is left to the dialog, which it closes.
+  if event.key != "Escape" { commands.press(event) }
 }
