@@ -1,7 +1,7 @@
 import test_tabs { BrowserTab, TestColor, css, open_tab, wait }
 import ./dolphin { Steering }
 import ./pilot
-import ./player { river }
+import ./player { check_zoom_buttons, river }
 import ./swim { Swim }
 import ./vector { Vector }
 
@@ -105,7 +105,9 @@ test "reaching the river reveals the forest, her path and what she heard" {
   check_route(tab, twin)
   check_figures(tab, twin)
   check_layers(tab, twin)
+  check_zoom_buttons(tab)
   tab.resize(390, 760)
+  check_zoom_buttons(tab)
   upright = tab.bounding_box(css(".paper"))
   expect upright.height > 400.0 and upright.width < 390.0
   expect not tab.overflows_horizontally(css(".arrival"))

@@ -94,6 +94,11 @@ polyline {
     aspect-ratio: 1 / 2.2;
   }
 
+  /* The frame is wider than the map, to leave room for zooming in, but its buttons stay on the map. */
+  .frame :global(.zoomable-buttons) {
+    translate: calc((var(--map-width) - 100cqw) / 2);
+  }
+
   .upright {
     inset: 100% auto auto 0;
     width: 220%;

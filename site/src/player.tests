@@ -1,5 +1,5 @@
 // Helpers for the page tests.
-import test_tabs { BrowserTab, css, open_tab }
+import test_tabs { BoundingBox, BrowserTab, css, open_tab }
 import ./sound/mix { Clip }
 import ./sound/speaker { Speaker }
 
@@ -22,3 +22,18 @@ pub fn dive() -> BrowserTab {
 }
 
 pub fn river(tab: BrowserTab) -> Text { tab.texts(css(".river")).join("") }
+
+pub fn is_inside(inner: BoundingBox, outer: BoundingBox) -> Bool {
+  outer.x <= inner.x
+    and outer.y <= inner.y
+    and inner.x + inner.width <= outer.x + outer.width
+    and inner.y + inner.height <= outer.y + outer.height
+}
+
+pub fn check_zoom_buttons(tab: BrowserTab) {
+  buttons = tab.bounding_boxes(css(".frame button"))
+  expect buttons.size == 3
+  for frame in [".frame", ".paper"] {
+    expect buttons.all(button => is_inside(button, tab.bounding_box(css(frame))))
+  }
+}
