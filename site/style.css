@@ -59,6 +59,11 @@ kbd + kbd {
   font: italic 1.05rem / 1.35 var(--font-heading);
 }
 
+/* A hint from the swim may outlast it. */
+main:has(.title) .toast {
+  display: none;
+}
+
 @media (pointer: coarse) {
   .for-keys { display: none; }
 }

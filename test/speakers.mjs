@@ -119,6 +119,21 @@ test("no echo of the last swim is heard after starting over", async () => {
   for (const ear of ["left", "right"]) assertSameEchoes(part(again[ear], 550), unbroken[ear]);
 });
 
+test("the swim's echoes and the river die away behind the title", async () => {
+  const { left, right } = await record(async person => {
+    await person.click("Dive in");
+    await person.wait(2050);
+    await person.click("Pause");
+    await person.click("Back to the title");
+    await person.wait(4000);
+  });
+
+  for (const ear of [left, right]) {
+    assert(peak(treble(part(ear, 2050)).slice(1)) < 0.005);
+    assert(peak(part(ear, 2050, 2200)) > 0.005 && peak(part(ear, 5500)) < 0.0001);
+  }
+});
+
 test("if the sound is slow to start, no echo is heard after a later click than its own", async () => {
   const unbroken = await recordUnbroken();
   const late = await record(async person => {

@@ -263,3 +263,29 @@ test "M and 1 to 4 work in the pause menu, and leave it open" {
   expect Speaker.set_muted.calls.map(call => call.args.is_muted) == [true]
   expect tab.is_visible("Unmute") and tab.texts(css(".paces [aria-pressed=true] b")) == [pace]
 }
+
+test "back at the title nothing is left of the swim, and a held Enter doesn't dive in again" {
+  set_time_limit(2m)
+  tab = dive()
+  wait(1s)
+  expect tab.is_visible(css(".toast"))
+  tab.press("escape")
+  tab.focus("Back to the title")
+  tab.key_down("enter")
+  tab.key_repeat("enter")
+  tab.key_up("enter")
+  expect tab.is_visible("Dive in") and not tab.is_visible(css(".toast"))
+  expect Speaker.drop_clips.calls.size == 2 and clips_in(1s) == 0
+  tab.press("enter")
+  expect river(tab) == "83 m to the river" and tab.address() == "/?forest=1"
+}
+
+test "if she was muted, the title can turn the sound on for its samples" {
+  tab = dive()
+  tab.press("m")
+  tab.press("escape")
+  tab.click("Back to the title")
+  tab.click("Unmute")
+  expect Speaker.set_muted.calls.map(call => call.args.is_muted) == [true, false]
+  expect not tab.is_visible("Unmute")
+}

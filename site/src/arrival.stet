@@ -26,6 +26,7 @@ pub view Arrival() {
     <footer>
       <Figures/>
       <div class="row">
+        <button class="ghost" on.click={game.return_to_title()}>"Back to the title"</button>
         <button class="ghost" on.click={await share()}>"Share this forest"</button>
         <button on.click={game.dive()}>"Swim it again"</button>
         <button class="primary" on.click={game.dive_into_new_forest()}>"New forest"</button>

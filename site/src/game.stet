@@ -26,17 +26,30 @@ fn random_seed() -> Seed { 1 + Random.below(99_999) }
 
 // Starts a fresh swim through the present forest, whose number goes in the address for sharing.
 pub fn dive() {
-  @swim = Swim.through(@swim.forest)
+  reset(Swim.through(@swim.forest))
+  router.replace("?forest={@swim.forest.seed}")
+  resume()
+}
+
+fn reset(take fresh: Swim) {
+  @swim = fresh
   @chosen_pace = :steady
   @camera = Camera(@swim.dolphin, :steady)
-  router.replace("?forest={@swim.forest.seed}")
   Speaker.drop_clips()
-  resume()
 }
 
 pub fn dive_into_new_forest() {
   @swim = Swim(random_seed())
   dive()
+}
+
+pub fn return_to_title() {
+  reset(Swim.through(@swim.forest))
+  @phase = :title
+
+  // The river has to die away now, or a pause would hold it until a sample is played.
+  Speaker.place_river(0.0, 0.0)
+  Speaker.turn_on()
 }
 
 pub fn pause() {

@@ -15,6 +15,7 @@ pub view PauseMenu() {
       <button class="primary" autofocus on.click={game.resume()}>"Swim on"</button>
       <button on.click={game.dive()}>"Start over"</button>
       <button on.click={game.dive_into_new_forest()}>"New forest"</button>
+      <button on.click={game.return_to_title()}>"Back to the title"</button>
     </div>
   </Dialog>
 }

@@ -5,7 +5,8 @@ import ./sound/soundtrack
 import ./things { Kind }
 
 pub view Title() {
-  <section class="title">
+  // An Enter that's still held from "Back to the title" would dive straight in again.
+  <section class="title" on.keydown.enter={if event.repeat { event.prevent_default() }}>
     <h1>"Clicks " <i>"in the"</i> " Flooded Forest"</h1>
     <p class="lead">
       "The Amazon has risen into the trees, and the water is too dark to see through. Find the main river by ear."
@@ -24,7 +25,13 @@ pub view Title() {
     </p>
     <div class="row">
       <button class="primary" autofocus on.click={game.dive()}>"Dive in"</button>
-      <small><Icon name={icons.headphones}/>" Best with headphones"</small>
+      if game.is_muted {
+        <button class="ghost" on.click={game.toggle_sound()}>
+          <Icon name={icons.volume_x}/>"Unmute"
+        </button>
+      } else {
+        <small><Icon name={icons.headphones}/>" Best with headphones"</small>
+      }
     </div>
   </section>
 }

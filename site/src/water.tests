@@ -71,6 +71,17 @@ test "behind the title, where nothing is heard, nothing is marked" {
   expect color_at(tab, right).a < color_at(tab, left).a
 }
 
+test "her marks don't follow her back to the title" {
+  set_time_limit(2m)
+  var twins = Twins(1)
+  twins.hold([], 1000)
+  place = twins.lone_mark(:knock, _ => true).position()
+  expect twins.color_at(place).a > 150
+  twins.tab.press("escape")
+  twins.tab.click("Back to the title")
+  expect twins.color_at(place).a < 60
+}
+
 // The page, and a twin of its swim that's steered the same way, which says what she has heard.
 data Twins { tab: BrowserTab, twin: Swim, pace: Pace }
 
