@@ -4,6 +4,7 @@ import ./dolphin { Dolphin, Steering }
 import ./fish { Fish, shoal }
 import ./forest { Forest, Seed }
 import ./journal { Journal }
+import ./leg { Leg, Strength, bump_ms, fish_ms }
 import ./rays { Ray, misses, touches }
 import ./sonar { Mark, Sonar }
 import ./things { Point, Thing }
@@ -19,13 +20,17 @@ const bump_speed = 90.0
 // Something that makes a sound.
 pub type Event = clicked(List<Echo>) | caught | bumped
 
+// A free swim has no `leg`, and no `strength` to run out of.
 pub type Swim {
   pub readonly forest: Forest,
+  pub readonly leg: Leg?,
+  pub readonly strength: Strength?,
   pub readonly dolphin: Dolphin,
   pub readonly fish: List<Fish>,
   pub readonly sonar: Sonar,
   pub readonly journal: Journal,
 }
+  claim @strength?.full_ms == @leg?.full_ms
   // Nothing that's on the screen or the map, or on its way there, is behind any part of the forest.
   claim every echo in @sonar.awaited() { is_in_plain_view(Mark.of(echo), @forest) }
   claim every mark in @sonar.marks { is_in_plain_view(mark, @forest) }
@@ -46,12 +51,17 @@ spec fn is_in_plain_view(mark: Mark, woods: Forest) -> Bool {
 
 pub fn Swim.new(seed: Seed) -> Swim { Swim.through(Forest(seed)) }
 
-pub fn Swim.through(take woods: Forest) -> Swim {
+pub fn Swim.through(take woods: Forest, leg: Leg? = none) -> Swim {
+  // Every try starts at full strength.
+  claim result.leg == leg and result.strength?.left_ms == leg?.full_ms and result.sonar.now == 0
+
   // Nothing that she heard in an earlier swim carries over.
   claim result.sonar.marks.is_empty() and result.sonar.awaited().is_empty()
   claim result.journal.marks.is_empty() and result.journal.trees_heard.is_empty()
 
   Swim {
+    leg,
+    strength: leg.map(one => Strength(one)),
     dolphin: Dolphin(forest.start),
     fish: woods.pools.flat_map(pool => shoal(pool)),
     sonar: Sonar(),
@@ -61,6 +71,12 @@ pub fn Swim.through(take woods: Forest) -> Swim {
 }
 
 pub fn Swim.has_arrived(self) -> Bool { @dolphin.position.x >= forest.length }
+
+pub fn Swim.is_spent(self) -> Bool {
+  claim result == (@strength is some(strength) and strength.left_ms == 0)
+
+  @strength?.left_ms == 0
+}
 
 pub fn Swim.meters_to_river(self) -> Int {
   ((forest.length - @dolphin.position.x) / 100.0).ceil().to_int_clamped(0, 999)
@@ -103,6 +119,18 @@ spec fn Swim.has_just_sent(self, pace: Pace, echoes: [Echo]) -> Bool {
     and @answers(click, echoes)
 }
 
+// Her strength is what `ms` of time, and the bumps and fish since `earlier`, have made it. It only
+// differs from their sum if that's below zero, or if a fish has filled it up on the way.
+spec fn Swim.has_paid_for(self, earlier: Swim, ms: Int) -> Bool {
+  before = earlier.strength else return @strength is none
+  lost = ms + 5000 * (@journal.bumps.size - earlier.journal.bumps.size)
+  gained = 15_000 * (@journal.catches.size - earlier.journal.catches.size)
+  sum = before.left_ms - lost + gained
+  @strength is some(after)
+    and min(sum, before.full_ms - lost) <= after.left_ms <= max(sum, 0)
+    and ms <= before.left_ms + gained
+}
+
 // She waits where she is without clicking, and swings her head in time with her tail.
 pub fn Swim.look_around(edit self, ms: u8) {
   steering = Steering { look: (@dolphin.stroke / 2.0).sin() }
@@ -111,23 +139,29 @@ pub fn Swim.look_around(edit self, ms: u8) {
 
 // A click is only sent at the very end, so that its sound can be started at its `sent_at`.
 pub fn Swim.advance(edit self, ms: u8, steering: Steering, pace: Pace) -> List<Event> {
-  claim identical(@forest, old @forest) and @sonar.now == old @sonar.now + ms
+  claim identical(@forest, old @forest) and @leg == old @leg
 
-  // She clicks as soon as the last click has been heard out. Each click is reported once, with all
-  // of its echoes.
-  spec is_due = if (old @sonar.click) is some(last) {
-    old @sonar.now + ms >= last.ends_at()
-  } else {
-    true
+  // The swim's clock only stops at the moment that her strength runs out, and so does she.
+  spec end = old @sonar.now + ms
+  claim @sonar.now == end or (@is_spent() and old @sonar.now <= @sonar.now < end)
+  claim if old @is_spent() {
+    @is_spent() and @sonar.now == old @sonar.now and identical(@dolphin, old @dolphin)
   }
 
-  claim result.count(event => event is :clicked(_)) == if is_due { 1 } else { 0 }
-  claim @sonar.clicks_sent() == old @sonar.clicks_sent() + if is_due { 1 } else { 0 }
+  claim @has_paid_for(old self, @sonar.now - old @sonar.now)
+
+  // She clicks as soon as the last click has been heard out, while she has the strength. Each click
+  // is reported once, with all of its echoes.
+  spec is_due = if (old @sonar.click) is some(last) { end >= last.ends_at() } else { true }
+  claim result.count(event => event is :clicked(_))
+    == if is_due and not @is_spent() { 1 } else { 0 }
+  claim @sonar.clicks_sent()
+    == old @sonar.clicks_sent() + if is_due and not @is_spent() { 1 } else { 0 }
   claim every event in result {
     if event is :clicked(echoes) { @has_just_sent(pace, echoes) }
   }
 
-  claim if not is_due {
+  claim if not is_due or @is_spent() {
     @sonar.click == old @sonar.click
       and @sonar.awaited() == (old @sonar).awaited().filter(echo => echo.arrives_at() > @sonar.now)
   }
@@ -154,15 +188,17 @@ pub fn Swim.advance(edit self, ms: u8, steering: Steering, pace: Pace) -> List<E
       or any echo in (old @sonar).awaited() { mark == Mark.of(echo) }
   }
 
-  var events = List<Event>()
-  for done in 0..Int(ms) by step_ms {
+  var events = List<Event>(), done = 0
+  while done < ms and not @is_spent() {
     invariant every event in events { event is not :clicked(_) }
 
-    events.append(@move(F64(min(Int(ms) - done, step_ms)) / 1000.0, steering))
+    step = min(min(Int(ms) - done, step_ms), @strength?.left_ms else step_ms)
+    events.append(@move(step, steering))
+    done += step
   }
 
-  @journal.note_echoes(@sonar.listen(ms))
-  if @sonar.is_ready() { events.push(:clicked(@click(pace))) }
+  @journal.note_echoes(@sonar.listen(u16(done)))
+  if @sonar.is_ready() and not @is_spent() { events.push(:clicked(@click(pace))) }
   events
 }
 
@@ -210,24 +246,42 @@ fn Swim.click(edit self, pace: Pace) -> List<Echo> {
   echoes
 }
 
-fn Swim.move(edit self, seconds: F64, steering: Steering) -> List<Event> {
+fn Swim.move(edit self, ms: Size, steering: Steering) -> List<Event> {
   claim every event in result { event is not :clicked(_) }
   claim identical(@forest, old @forest) and identical(@sonar, old @sonar)
   claim identical(@journal.marks, old @journal.marks)
   claim identical(@journal.trees_heard, old @journal.trees_heard)
 
+  // Time is taken from her strength first, and then a bump. A fish can't save her once it's gone.
+  claim @leg == old @leg
+  claim if (old @strength) is some(before) {
+    bumps = @journal.bumps.size - old @journal.bumps.size
+    catches = @journal.catches.size - old @journal.catches.size
+    drained = max(before.left_ms - ms - 5000 * bumps, 0)
+    @strength is some(after)
+      and after.left_ms == min(drained + 15_000 * catches, before.full_ms)
+      and 0 <= bumps <= 1
+      and 0 <= catches <= 1
+      and if drained == 0 { catches == 0 }
+  }
+
   var events = List<Event>()
+  seconds = F64(ms) / 1000.0
+  if edit @strength is some(strength) { strength.spend(ms) }
   if @dolphin.swim(seconds, steering, @forest.things) > bump_speed {
     @journal.bumps.push(@dolphin.position)
+    if edit @strength is some(strength) { strength.spend(bump_ms) }
     events.push(:bumped)
   }
 
   @journal.note_position(@dolphin.position)
+  if @is_spent() { return events }
   beak = @dolphin.beak()
   for edit one in @fish { one.swim(seconds, beak) }
 
   if @fish.find_where(one => one.position.distance_to(beak) < bite_range) is some(index) {
     @journal.catches.push(@fish.remove(index).position)
+    if edit @strength is some(strength) { strength.restore(fish_ms) }
     events.push(:caught)
   }
 

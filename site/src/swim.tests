@@ -229,3 +229,103 @@ test "however she blunders through a forest, she never clicks from inside wood o
 
   expect swim.journal.bumps.size > 3
 }
+
+fn on_leg(leg: Leg, things: List<Thing> = []) -> Swim {
+  Swim.through(Forest.of(things, []), leg: leg)
+}
+
+fn left_ms(swim: Swim) -> Int { swim.strength?.left_ms else panic("a free swim") }
+
+fn idle_until(edit swim: Swim, ms: Int) {
+  while swim.sonar.now < ms and not swim.is_spent() {
+    _ = swim.advance(u8(min(ms - swim.sonar.now, 100)), Steering {}, :slow)
+  }
+}
+
+// After this, she has a trunk to run into, or a fish at her beak, in the next millisecond.
+const post = Thing(:trunk, from_start(100.0, 0.0), 50.0)
+fn rush(edit swim: Swim) { swim.dolphin.velocity = Vector { x: 270.0 } }
+
+fn feed(edit swim: Swim) {
+  beak = swim.dolphin.beak()
+  swim.fish.push(Fish { pool: beak, position: beak, whim: 0.0, curl: 0.0 })
+}
+
+fn happen_at(edit swim: Swim, ms: Int, event: Event) {
+  idle_until(edit swim, ms - 1)
+  if event is :bumped { rush(edit swim) } else { feed(edit swim) }
+  expect swim.advance(1, Steering {}, :slow).has(event)
+}
+
+test "a fish restores 15 s up to full, and a bump costs 5 s down to zero" {
+  var swim = on_leg(:third, things: [post])
+  happen_at(edit swim, 10_000, :caught)
+  expect left_ms(swim) == 140_000
+  happen_at(edit swim, 20_000, :bumped)
+  expect left_ms(swim) == 125_000
+  happen_at(edit swim, 30_000, :caught)
+  expect left_ms(swim) == 130_000
+  happen_at(edit swim, 148_000, :caught)
+  expect left_ms(swim) == 27_000
+  happen_at(edit swim, 172_000, :bumped)
+  expect left_ms(swim) == 0 and swim.is_spent() and not swim.has_arrived()
+}
+
+test "she stops at the very moment that her strength runs out, and clicks no more" {
+  var swim = on_leg(:fifth)
+  idle_until(edit swim, 99_990)
+  rush(edit swim)
+  _ = swim.advance(255, ahead, :buzz)
+  expect swim.sonar.now == 100_000 and swim.is_spent()
+  expect (swim.dolphin.position.x - forest.start.x).is_near(2.7, 0.01)
+  spent = copy swim
+  expect play(edit swim, 2, ahead).is_empty() and swim == spent
+}
+
+test "a fish comes too late at zero, even in the step that takes her there" {
+  var swim = on_leg(:fifth, things: [post])
+  is_bump = each(true, false)
+  idle_until(edit swim, if is_bump { 97_000 } else { 99_990 })
+  if is_bump { rush(edit swim) }
+  feed(edit swim)
+  _ = swim.advance(100, Steering {}, :slow)
+  expect swim.is_spent() and swim.journal.catches.is_empty()
+}
+
+test "she can reach the river with her last millisecond, and not with one more" {
+  (short, has_arrived) = each((2.6, true), (2.8, false))
+  var swim = on_leg(:fifth)
+  idle_until(edit swim, 99_990)
+  swim.dolphin.position.x = forest.length - short
+  rush(edit swim)
+  _ = swim.advance(100, ahead, :slow)
+  expect swim.is_spent() and swim.has_arrived() == has_arrived
+}
+
+test "a free swim never runs out" {
+  var swim = among([])
+  idle_until(edit swim, 600_000)
+  expect swim.sonar.now == 600_000 and swim.strength is none
+}
+
+test "however she blunders about, her strength agrees with a plain count" {
+  set_time_limit(120s)
+  seed = each(1, 2, 3)
+  var swim = Swim.through(Forest(seed), leg: :fifth), rng = random.new(seed), steering = ahead
+  var count = 100_000
+  while count > 0 and not swim.has_arrived() {
+    if rng.chance(0.01) {
+      steering = Steering { thrust: 1.0, turn: F64(rng.below(3) - 1) }
+    }
+
+    if rng.chance(0.0005) { feed(edit swim) }
+    ms = rng.below(26)
+    events = swim.advance(u8(ms), steering, :buzz)
+    count -= ms
+    if events.has(:bumped) { count -= 5000 }
+    if events.has(:caught) { count = min(count + 15_000, 100_000) }
+    expect left_ms(swim) == max(count, 0)
+  }
+
+  expect swim.journal.bumps.size > 1 and swim.journal.catches.size > 1
+}
