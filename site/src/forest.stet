@@ -48,8 +48,8 @@ pub fn Forest.new(seed: Seed) -> Forest {
 }
 
 // A forest that's laid out by hand, with no channels, for tests.
-pub fn Forest.of(take things: List<Thing>, take pools: List<Vector>) -> Forest {
-  Forest { seed: 1, things, channels: [], pools }
+pub fn Forest.of(take things: List<Thing>, take pools: List<Vector>, seed: Seed = 1) -> Forest {
+  Forest { seed, things, channels: [], pools }
 }
 
 pub fn between(edit rng: Rng, low: F64, high: F64) -> F64 { low + (high - low) * rng.float() }

@@ -1,0 +1,58 @@
+// Five legs, each through the forest after the last one's.
+import ./forest { Seed }
+import ./leg { Leg }
+import ./swim { Swim }
+
+// `times` has the whole seconds of each leg that's finished.
+pub type Journey { pub readonly first: Seed, pub readonly times: List<u32> }
+  claim @times.size <= 5
+
+pub fn Journey.new(first: Seed) -> Journey { Journey { first, times: [] } }
+
+// The leg that it awaits, which is none once it's complete.
+pub fn Journey.leg(self) -> Leg? {
+  claim result?.number == if @times.size < 5 { some(@times.size + 1) } else { none }
+
+  Leg.all.get(@times.size)
+}
+
+// The number of that leg's forest.
+pub fn Journey.seed(self) -> Seed {
+  spec counted = @first + @times.size
+  claim result == if counted <= 99_999 { counted } else { counted - 99_999 }
+
+  (@first - 1 + @times.size) % 99_999 + 1
+}
+
+pub fn Journey.total(self) -> Size {
+  claim result == @times.sum(time => Int(time))
+
+  @times.sum(time => Int(time))
+}
+
+// The swim is the very leg that's awaited, in its own forest, and she has reached the river.
+pub spec fn Journey.is_advanced_by(self, swim: Swim) -> Bool {
+  swim.dolphin.position.x >= 9000.0
+    and swim.leg?.number == @times.size + 1
+    and swim.forest.seed == @seed()
+}
+
+// Returns false if the swim doesn't finish the leg that's awaited.
+pub fn Journey.finish_leg(edit self, swim: Swim) -> Bool {
+  claim result == (old self).is_advanced_by(swim)
+  claim if not result { identical(self, old self) }
+  claim if result {
+    @first == old @first
+      and @times.size == old @times.size + 1
+      and @times[..@times.size - 1] == old @times
+      and @times[@times.size - 1] == swim.sonar.now / 1000
+  }
+
+  // No swim counts twice.
+  claim not @is_advanced_by(swim)
+
+  leg = @leg() else return false
+  if not swim.has_arrived() or swim.leg != leg or swim.forest.seed != @seed() { return false }
+  @times.push(u32(swim.sonar.now / 1000))
+  true
+}
