@@ -54,13 +54,17 @@ kbd + kbd {
   --toasts-inset: 4rem auto auto 1rem;
 }
 
+main:has(.gauge) .toasts {
+  --toasts-inset: 7.5rem auto auto 1rem;
+}
+
 .toast {
   background: #14100ce0;
   font: italic 1.05rem / 1.35 var(--font-heading);
 }
 
 /* A hint from the swim may outlast it. */
-main:has(.title) .toast {
+main:has(.title, .resting) .toast {
   display: none;
 }
 

@@ -1,6 +1,6 @@
 // Swim a river dolphin through a flooded forest, by ear.
 import widgets/toasts { ToastList }
-import ./arrival { Arrival }
+import ./arrival { Arrival, Rest }
 import ./commands
 import ./game
 import ./hud { Hud }
@@ -31,6 +31,7 @@ view Page() {
       :title => <Title/>
       :swimming | :paused => <Hud/>
       :arrived => <Arrival/>
+      :resting => <Rest/>
     }
     if game.phase == :paused { <PauseMenu/> }
     <ToastList/>

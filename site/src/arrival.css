@@ -29,6 +29,16 @@ h1 {
   outline: none;
 }
 
+p {
+  margin: 0;
+  color: var(--dim);
+}
+
+p b {
+  color: var(--ink);
+  font: 1.5rem var(--font-heading);
+}
+
 .map {
   display: grid;
   place-items: center;

@@ -1,4 +1,4 @@
-// The last screen, where the forest is revealed.
+// The screens that end a swim. The forest is only revealed if she has reached the river.
 import browser
 import widgets/tabs
 import widgets/toasts
@@ -30,6 +30,23 @@ pub view Arrival() {
         <button class="ghost" on.click={await share()}>"Share this forest"</button>
         <button on.click={game.dive()}>"Swim it again"</button>
         <button class="primary" on.click={game.dive_into_new_forest()}>"New forest"</button>
+      </div>
+    </footer>
+  </section>
+}
+
+pub view Rest() {
+  <section class="arrival resting">
+    <header>
+      <h1 tabindex="-1" autofocus>"She needs to rest"</h1>
+      <p>"Her strength ran out " <b>"{game.swim.meters_to_river()} m"</b> " from the river."</p>
+    </header>
+    <div class="map"><ForestMap shown={:heard}/></div>
+    <footer>
+      <p>"The map has her path, and what she heard."</p>
+      <div class="row">
+        <button class="ghost" on.click={game.return_to_title()}>"Back to the title"</button>
+        <button class="primary" on.click={game.start_over()}>"Try again"</button>
       </div>
     </footer>
   </section>

@@ -1,7 +1,7 @@
-import test_tabs { BrowserTab, TestColor, css, open_tab, wait }
+import test_tabs { BrowserTab, css, open_tab, wait }
 import ./dolphin { Steering }
 import ./pilot
-import ./player { check_zoom_buttons, river }
+import ./player { check_zoom_buttons, color_on, river }
 import ./swim { Swim }
 import ./vector { Vector }
 
@@ -50,12 +50,6 @@ fn swim_to_the_river() -> (BrowserTab, Swim) {
   }
 
   (tab, twin)
-}
-
-// The map shows 103.4 by 47 meters, starting half a meter outside the forest's corner.
-fn color_on(tab: BrowserTab, layer: Str, place: Vector) -> TestColor {
-  scale = tab.bounding_box(css(".paper")).width / 10_340.0
-  tab.color_at(css(layer), (place.x + 50.0) * scale, (place.y + 50.0) * scale)
 }
 
 fn check_route(tab: BrowserTab, twin: Swim) {

@@ -3,17 +3,19 @@ import router
 import widgets/toasts
 import ./camera { Camera, Screen }
 import ./clicks { Pace }
-import ./forest { Seed }
+import ./forest { Forest, Seed }
 import ./hints { Guide, hint_ms }
 import ./input
+import ./journey { Journey }
 import ./sound/soundtrack
 import ./sound/speaker { Speaker }
 import ./swim { Swim }
 
-pub type Phase = title | swimming | paused | arrived
+pub type Phase = title | swimming | paused | arrived | resting
 
 pub var phase = Phase.title
 pub var swim = Swim(seed_in_address() else random_seed())
+pub var journey: Journey? = none
 pub var camera = Camera(@swim.dolphin, :steady)
 pub var is_muted = false
 var chosen_pace = Pace.steady
@@ -24,9 +26,23 @@ pub live pace = if input.is_buzzing { Pace.buzz } else { @chosen_pace }
 fn seed_in_address() -> Seed? { Seed.of(try (try router.query("forest")).to_int()) }
 fn random_seed() -> Seed { 1 + Random.below(99_999) }
 
-// Starts a fresh swim through the present forest, whose number goes in the address for sharing.
-pub fn dive() {
-  reset(Swim.through(@swim.forest))
+// Starts a free swim through the present forest.
+pub fn dive() { start(Swim.through(@swim.forest)) }
+
+pub fn dive_into_new_forest() { start(Swim(random_seed())) }
+pub fn start_over() { start(Swim.through(@swim.forest, leg: @swim.leg)) }
+pub fn begin_journey() { swim_on(Journey(@swim.forest.seed)) }
+
+// Starts the leg that this journey awaits.
+pub fn swim_on(take next: Journey) {
+  leg = next.leg() else panic("the journey is complete")
+  start(Swim.through(Forest(next.seed()), leg: leg))
+  @journey = next
+}
+
+// The forest's number goes in the address, for sharing.
+fn start(take fresh: Swim) {
+  reset(fresh)
   router.replace("?forest={@swim.forest.seed}")
   resume()
 }
@@ -38,17 +54,13 @@ fn reset(take fresh: Swim) {
   Speaker.drop_clips()
 }
 
-pub fn dive_into_new_forest() {
-  @swim = Swim(random_seed())
-  dive()
-}
-
 pub fn return_to_title() {
   reset(Swim.through(@swim.forest))
+  @journey = none
   @phase = :title
 
   // The river has to die away now, or a pause would hold it until a sample is played.
-  Speaker.place_river(0.0, 0.0)
+  soundtrack.hush_river()
   Speaker.turn_on()
 }
 
@@ -83,7 +95,7 @@ pub fn advance(ms: u8, screen: Screen) {
   match @phase {
     :title => @swim.look_around(ms)
     :swimming => play(ms, screen)
-    :paused | :arrived => {}
+    :paused | :arrived | :resting => {}
   }
 }
 
@@ -102,11 +114,17 @@ fn play(ms: u8, screen: Screen) {
     toasts.show(hint.text, duration: Duration.from_ms(hint_ms))
   }
 
-  if @swim.has_arrived() { arrive() }
+  if @swim.has_arrived() { arrive() } else if @swim.is_spent() { rest() }
 }
 
 fn arrive() {
   @phase = :arrived
   input.release_all()
   soundtrack.celebrate()
+}
+
+fn rest() {
+  @phase = :resting
+  input.release_all()
+  soundtrack.hush_river()
 }

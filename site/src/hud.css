@@ -36,8 +36,48 @@ p b {
   justify-self: end;
 }
 
+.gauge {
+  --bar: var(--pink);
+  grid-area: 2 / 1 / auto / -1;
+  place-self: start center;
+  display: grid;
+  justify-items: center;
+}
+
+.strength {
+  color: var(--bar);
+}
+
+.strength b {
+  min-width: 2.4em;
+  text-align: end;
+}
+
+progress {
+  width: 11rem;
+  accent-color: var(--bar);
+}
+
+.low {
+  --bar: #ff5a45;
+}
+
+.low .strength b {
+  color: var(--bar);
+}
+
+@media not (prefers-reduced-motion: reduce) {
+  .low .strength {
+    animation: throb 1s infinite;
+  }
+}
+
+@keyframes throb {
+  70% { opacity: 0.55; }
+}
+
 .paces {
-  grid-column: 1 / -1;
+  grid-area: 2 / 1 / auto / -1;
   place-self: end;
   display: grid;
   gap: 0.15rem;

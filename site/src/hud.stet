@@ -3,6 +3,7 @@ import icons { Icon }
 import widgets/tooltips { Tooltips }
 import ./clicks { Pace }
 import ./game
+import ./leg { Leg, Strength }
 import ./stick { Stick }
 
 pub view Hud() {
@@ -43,10 +44,24 @@ pub view Hud() {
         <Icon name={icons.pause}/>
       </Button>
     </div>
+    if game.swim.leg is some(leg) and game.swim.strength is some(strength) {
+      <Gauge leg={leg} strength={strength}/>
+    }
     <Paces/>
   </div>
   <Stick/>
   <Tooltips/>
+}
+
+view Gauge(leg: Leg, strength: Strength) {
+  <div class="gauge" class.low={strength.is_low()}>
+    <p class="strength">
+      <Icon name={if strength.is_low() { icons.heart_pulse } else { icons.heart }}/>
+      <progress aria-label="Strength" max={strength.full_ms} value={strength.left_ms}></progress>
+      <b>"{strength.seconds()} s"</b>
+    </p>
+    <p class="leg">"Leg {leg.number} of {Leg.all.size}"</p>
+  </div>
 }
 
 view Paces() {

@@ -35,6 +35,7 @@ view Layers(shown: Layer) {
     style.transform="translate({50.0 - @across}%, {75.0 - @down}%) rotate({@turn}rad) scale(4)"
   >
     for layer in Layer.all {
+      if layer == :forest and not game.swim.has_arrived() { continue }
       <canvas
         id={layer.name}
         class.faded={layer != shown}
@@ -52,7 +53,7 @@ fn paint(canvas: HTMLCanvasElement, layer: Layer) {
   scale = F64(pixels_across) / size.x
   pen.set_transform(scale, 0, 0, scale, -corner.x * scale, -corner.y * scale)
   match layer {
-    :forest => daylight.paint(pen, game.swim)
+    :forest => if game.swim.has_arrived() { daylight.paint(pen, game.swim) }
     :heard => for _, mark in game.swim.journal.marks { marks.paint_remembered(pen, mark) }
   }
 }

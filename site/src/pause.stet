@@ -13,8 +13,10 @@ pub view PauseMenu() {
     <shortcuts.Sheet commands={commands.all}/>
     <div class="row">
       <button class="primary" autofocus on.click={game.resume()}>"Swim on"</button>
-      <button on.click={game.dive()}>"Start over"</button>
-      <button on.click={game.dive_into_new_forest()}>"New forest"</button>
+      <button on.click={game.start_over()}>"Start over"</button>
+      if game.swim.leg is none {
+        <button on.click={game.dive_into_new_forest()}>"New forest"</button>
+      }
       <button on.click={game.return_to_title()}>"Back to the title"</button>
     </div>
   </Dialog>

@@ -68,7 +68,7 @@ small {
   --gap: 1rem;
 }
 
-.primary {
+.start {
   padding: 0.75rem 2rem;
   font-size: 1.1rem;
 }
@@ -91,7 +91,7 @@ small {
 /* On a phone the words go at the top, and leave her in view below them. */
 @media (width < 40rem) {
   .title {
-    grid-template-rows: auto auto 1fr auto auto;
+    grid-template-rows: auto auto 1fr;
     align-items: start;
     background: linear-gradient(#050404e0 30%, transparent 48% 72%, #050404e0 85%);
   }

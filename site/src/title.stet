@@ -24,7 +24,10 @@ pub view Title() {
       " or the arrow keys, and turn her head with the pointer."
     </p>
     <div class="row">
-      <button class="primary" autofocus on.click={game.dive()}>"Dive in"</button>
+      <button class="primary start" autofocus on.click={game.dive()}>"Dive in"</button>
+      <button class="start" on.click={game.begin_journey()}>"Begin a journey"</button>
+    </div>
+    <div class="row">
       if game.is_muted {
         <button class="ghost" on.click={game.toggle_sound()}>
           <Icon name={icons.volume_x}/>"Unmute"

@@ -34,7 +34,7 @@ fn animate(canvas: HTMLCanvasElement) {
     // A hidden tab gets no frames, so a long gap counts as a short one.
     game.advance(u8((now - last_frame).to_int_clamped(0, 100)), screen)
     last_frame = now
-    if game.phase != :arrived { paint(pen, screen) }
+    if game.phase is not :arrived | :resting { paint(pen, screen) }
   }
 }
 

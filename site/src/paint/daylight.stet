@@ -19,6 +19,9 @@ pub const size = Vector { x: 10_340.0, y: 4700.0 }
 const sun = -0.35
 
 pub fn paint(pen: Pen, swim: Swim) {
+  // Nothing else draws what she hasn't heard.
+  proved require swim.dolphin.position.x >= 9000.0
+
   var rng = random.new(swim.forest.seed)
   things = swim.forest.things
   trunks = of_kind(things, :trunk)

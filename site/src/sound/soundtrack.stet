@@ -55,5 +55,7 @@ pub fn demonstrate(kind: Kind) {
 
 pub fn celebrate() {
   Speaker.play(Clip.centered(synth.sunrise()))
-  Speaker.place_river(0.0, 0.0)
+  hush_river()
 }
+
+pub fn hush_river() { Speaker.place_river(0.0, 0.0) }

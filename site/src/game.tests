@@ -1,0 +1,67 @@
+import test_tabs { css, wait }
+import ./dolphin { Steering }
+import ./player { SilentSpeaker, check_fit, check_zoom_buttons, open_phone, river, strength }
+
+with test_tabs, Speaker = SilentSpeaker {}
+
+test "left alone on a journey, she runs out of strength, rests and may try again" {
+  set_time_limit(10m)
+  tab = open_phone("/?forest=42")
+  tab.click("Begin a journey")
+  expect strength(tab) == "180 s" and tab.has_text(css(".leg"), "Leg 1 of 5")
+  wait(1s)
+  check_fit(tab, ".hud p, .hud button, .stick, .toast")
+  wait(29s)
+  expect strength(tab) == "150 s" and tab.attribute(css("progress"), "value") == "150000"
+  tab.press("escape")
+  wait(1m)
+  tab.click("Swim on")
+  expect strength(tab) == "150 s"
+  wait(129_900ms)
+  expect strength(tab) == "21 s" and tab.count(css(".low")) == 0
+  wait(100ms)
+  expect strength(tab) == "20 s" and tab.count(css(".low")) == 1
+  wait(19_900ms)
+  expect strength(tab) == "1 s"
+  clips = Speaker.play.calls.size
+  wait(100ms)
+  expect tab.is_visible("Her strength ran out 83 m from the river.")
+  wait(5s)
+  expect Speaker.play.calls.size == clips
+
+  // The map has what she heard, and nothing leads to the rest.
+  check_fit(tab, ".arrival :is(h1, p, .frame, footer button)")
+  check_zoom_buttons(tab)
+  expect tab.count(css(".frame canvas")) == 1 and tab.count(css("#heard")) == 1
+  expect tab.texts(css("header button, footer button")) == ["Back to the title", "Try again"]
+  tab.resize(1280, 800)
+  var twin = Swim(42)
+  for ms in [0, 250, 240] { _ = twin.advance(u8(ms), Steering {}, :steady) }
+
+  for mark in twin.sonar.marks[..5] {
+    expect player.color_on(tab, "#heard", mark.position()).a > 200
+  }
+
+  tab.click("Try again")
+  expect strength(tab) == "180 s" and tab.has_text(css(".leg"), "Leg 1 of 5")
+  expect tab.address() == "/?forest=42" and tab.count(css(".low")) == 0
+}
+
+test "a leg can start over but not change its forest, and a free swim after it has no bar" {
+  set_time_limit(2m)
+  tab = open_phone("/?forest=42")
+  tab.click("Begin a journey")
+  tab.key_down("w")
+  wait(2s)
+  tab.press("escape")
+  expect tab.texts(css("dialog .row button")) == ["Swim on", "Start over", "Back to the title"]
+  check_fit(tab, "dialog > :is(h2, p, dl), dialog .row button")
+  tab.click("Start over")
+  expect strength(tab) == "180 s" and river(tab) == "83 m to the river"
+  tab.press("escape")
+  tab.click("Back to the title")
+  tab.click("Dive in")
+  expect river(tab) == "83 m to the river" and tab.count(css(".gauge, progress")) == 0
+  tab.press("escape")
+  expect tab.is_visible("New forest")
+}
