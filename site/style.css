@@ -64,7 +64,7 @@ main:has(.gauge) .toasts {
 }
 
 /* A hint from the swim may outlast it. */
-main:has(.title, .resting) .toast {
+main:has(.title, .resting, .last) .toast {
   display: none;
 }
 

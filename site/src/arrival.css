@@ -62,6 +62,10 @@ dd {
   font: 1.5rem var(--font-heading);
 }
 
+.total dd {
+  color: var(--pink);
+}
+
 /* Three of the figures double as the map's legend. */
 .swum dt::before { content: "━ " / ""; color: #ffb3c4; }
 .fish dt::before { content: "◯ " / ""; color: #7fd8ff; }
@@ -90,5 +94,14 @@ dd {
     display: grid;
     grid-template-columns: repeat(3, 1fr);
     width: 100%;
+  }
+
+  .row,
+  .row button {
+    flex: auto;
+  }
+
+  .last dl {
+    grid-template-columns: repeat(5, 1fr);
   }
 }

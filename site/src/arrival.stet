@@ -3,15 +3,19 @@ import browser
 import widgets/tabs
 import widgets/toasts
 import ./game
+import ./journey { Journey }
 import ./map { ForestMap, Layer }
 
 pub view Arrival() {
   var shown = Layer.forest
+  live is_last = game.swim.leg == :fifth
 
-  <section class="arrival">
+  <section class="arrival" class.last={@is_last}>
     <header>
       // The heading takes the focus, so that a key that's still held can't press a button.
-      <h1 tabindex="-1" autofocus>"She found the river"</h1>
+      <h1 tabindex="-1" autofocus>
+        if @is_last { "Her journey is over" } else { "She found the river" }
+      </h1>
       <tabs.Tabs
         id="layers"
         aria-label="What the map shows"
@@ -24,12 +28,27 @@ pub view Arrival() {
     </header>
     <tabs.Panel id="layers" class="map"><ForestMap shown={@shown}/></tabs.Panel>
     <footer>
-      <Figures/>
+      if @is_last and game.journey is some(journey) {
+        <Times journey={journey}/>
+      } else {
+        <Figures/>
+      }
       <div class="row">
-        <button class="ghost" on.click={game.return_to_title()}>"Back to the title"</button>
-        <button class="ghost" on.click={await share()}>"Share this forest"</button>
-        <button on.click={game.dive()}>"Swim it again"</button>
-        <button class="primary" on.click={game.dive_into_new_forest()}>"New forest"</button>
+        <button
+          class={if @is_last { "primary" } else { "ghost" }}
+          on.click={game.return_to_title()}
+        >
+          "Back to the title"
+        </button>
+        if not @is_last {
+          <button class="ghost" on.click={await share()}>"Share this forest"</button>
+          if game.journey is some(journey) {
+            <button class="primary" on.click={game.swim_on(journey)}>"Next forest"</button>
+          } else {
+            <button on.click={game.dive()}>"Swim it again"</button>
+            <button class="primary" on.click={game.dive_into_new_forest()}>"New forest"</button>
+          }
+        }
       </div>
     </footer>
   </section>
@@ -57,7 +76,7 @@ view Figures() {
   live caught = game.swim.journal.catches.size
 
   <dl>
-    <div><dt>"Time"</dt><dd>{clock(game.swim.sonar.now)}</dd></div>
+    <div><dt>"Time"</dt><dd>{clock(game.swim.sonar.now / 1000)}</dd></div>
     <div><dt>"Clicks"</dt><dd>{game.swim.sonar.clicks_sent().with_commas()}</dd></div>
     <div><dt>"Trees heard"</dt><dd>"{game.swim.journal.trees_heard.size} of {@trees}"</dd></div>
     <div class="swum">
@@ -70,7 +89,16 @@ view Figures() {
   </dl>
 }
 
-fn clock(ms: Size) -> Text { "{ms / 60_000}:{(ms / 1000 % 60).zero_pad(2)}" }
+view Times(journey: Journey) {
+  <dl>
+    for i, time in journey.times key i {
+      <div><dt>"Leg {i + 1}"</dt><dd>{clock(time)}</dd></div>
+    }
+    <div class="total"><dt>"Total"</dt><dd>{clock(journey.total())}</dd></div>
+  </dl>
+}
+
+fn clock(seconds: Size) -> Text { "{seconds / 60}:{(seconds % 60).zero_pad(2)}" }
 
 fn share() {
   if await Clipboard.write(window.location.href) {

@@ -1,55 +1,20 @@
 import test_tabs { BrowserTab, css, open_tab, wait }
-import ./dolphin { Steering }
-import ./pilot
-import ./player { check_zoom_buttons, color_on, river }
+import ./leg { Leg }
+import ./player {
+  check_fit, check_zoom_buttons, color_on, open_phone, river, swim_leg, swim_to_the_river,
+}
 import ./swim { Swim }
 import ./vector { Vector }
 
 with test_tabs
 
-fn keys_for(steering: Steering) -> List<Text> {
-  var keys = List<Text>()
-  if steering.thrust > 0.0 { keys.push("w") }
-  if steering.turn != 0.0 {
-    keys.push(if steering.turn > 0.0 { "d" } else { "a" })
-  }
-
-  keys
-}
-
-// The pilot swims a twin of the page's swim, and presses the same keys on the page, frame by frame.
-fn swim_to_the_river() -> (BrowserTab, Swim) {
+fn swim_freely() -> (BrowserTab, Swim) {
   tab = open_tab("/?forest=1")
   tab.set_frame_rate(20)
   wait(250ms)
   tab.press("enter")
-  var twin = Swim(1), held = List<Text>()
-
-  // A test's step is followed by a frame that takes no time, in which she sends her first click.
-  _ = twin.advance(0, Steering {}, :steady)
-  while not twin.has_arrived() {
-    steering = pilot.follow_channel(twin)
-    keys = keys_for(steering)
-    for key in held {
-      if not keys.has(key) { tab.key_up(key) }
-    }
-
-    for key in keys {
-      if not held.has(key) { tab.key_down(key) }
-    }
-
-    held = keys
-    for _ in 0..2 {
-      if not twin.has_arrived() { _ = twin.advance(50, steering, :steady) }
-    }
-
-    wait(100ms)
-    if twin.sonar.now % 5000 == 0 {
-      expect tab.texts(css(".caught")) == ["{24 - twin.fish.size} caught"]
-    }
-  }
-
-  (tab, twin)
+  expect tab.texts(css(".caught")) == ["0 caught"]
+  (tab, swim_to_the_river(tab, Swim(1), frame_ms: 50, lets_go: false))
 }
 
 fn check_route(tab: BrowserTab, twin: Swim) {
@@ -94,7 +59,7 @@ fn check_layers(tab: BrowserTab, twin: Swim) {
 
 test "reaching the river reveals the forest, her path and what she heard" {
   set_time_limit(10m)
-  (tab, twin) = swim_to_the_river()
+  (tab, twin) = swim_freely()
   expect tab.is_visible("She found the river")
   check_route(tab, twin)
   check_figures(tab, twin)
@@ -114,4 +79,28 @@ test "reaching the river reveals the forest, her path and what she heard" {
   expect river(tab) == "83 m to the river" and not tab.is_visible(css("#forest"))
 }
 
-expect clock(125_900) == "2:05"
+test "a whole journey leads from forest to forest, and ends with its times" {
+  set_time_limit(15m)
+  tab = open_phone("/?forest=99998")
+  tab.click("Begin a journey")
+  var figures = List<Text>(), total = 0
+  for i, seed in [99_998, 99_999, 1, 2, 3] {
+    seconds = swim_leg(tab, Leg.all[i], seed).sonar.now / 1000
+    figures.push("Leg {i + 1} 0:{seconds}")
+    total += seconds
+    check_fit(tab, ".arrival :is(h1, p, [role=tab], .frame, dt, dd, footer button)")
+    check_zoom_buttons(tab)
+    expect tab.is_visible(css("#forest"))
+    if i == 4 { break }
+    expect tab.texts(css("dl > div"))[0] == "Time 0:{seconds}"
+    expect tab.texts(css("footer button"))
+      == ["Back to the title", "Share this forest", "Next forest"]
+    tab.click("Next forest")
+  }
+
+  figures.push("Total {total / 60}:{(total % 60).zero_pad(2)}")
+  expect tab.texts(css("dl > div")) == figures
+  expect tab.texts(css("footer button")) == ["Back to the title"]
+}
+
+expect clock(125) == "2:05"

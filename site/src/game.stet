@@ -118,6 +118,7 @@ fn play(ms: u8, screen: Screen) {
 }
 
 fn arrive() {
+  if edit @journey is some(journey) { _ = journey.finish_leg(@swim) }
   @phase = :arrived
   input.release_all()
   soundtrack.celebrate()

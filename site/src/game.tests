@@ -1,6 +1,8 @@
 import test_tabs { css, wait }
 import ./dolphin { Steering }
-import ./player { SilentSpeaker, check_fit, check_zoom_buttons, open_phone, river, strength }
+import ./player {
+  SilentSpeaker, check_fit, check_zoom_buttons, open_phone, river, strength,
+}
 
 with test_tabs, Speaker = SilentSpeaker {}
 

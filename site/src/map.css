@@ -96,6 +96,7 @@ polyline {
 
   /* The frame is wider than the map, to leave room for zooming in, but its buttons stay on the map. */
   .frame :global(.zoomable-buttons) {
+    flex-direction: column;
     translate: calc((var(--map-width) - 100cqw) / 2);
   }
 
