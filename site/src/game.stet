@@ -43,6 +43,7 @@ pub fn swim_on(take next: Journey) {
 // The forest's number goes in the address, for sharing.
 fn start(take fresh: Swim) {
   reset(fresh)
+  @guide.start_swim()
   router.replace("?forest={@swim.forest.seed}")
   resume()
 }

@@ -7,6 +7,7 @@ import ./things { Voice }
 pub const hint_ms = 7000
 
 pub table Hint | text: Str {
+  murk         | "The water is getting murky. Beyond the dashed line, echoes still sound but leave no mark."
   look         | "Swing her head from side to side. She only hears what she points at."
   fish         | "That chirp is a fish. Touch it with her beak to catch it."
   leaves       | "That hiss is only leaves. She can push through them, but they hide what's behind."
@@ -24,8 +25,12 @@ pub fn Guide.next_hint(edit self, swim: Swim, ms: u8) -> Hint? {
   due
 }
 
+// Murk is explained afresh on every try at leg 2.
+pub fn Guide.start_swim(edit self) { @given.retain(hint => hint != :murk) }
+
 fn is_useful(hint: Hint, swim: Swim) -> Bool {
   match hint {
+    :murk => swim.leg == :second
     :look => true
     :fish => has_just_heard(swim, :chirp)
     :leaves => has_just_heard(swim, :hiss)

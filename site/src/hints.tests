@@ -1,5 +1,6 @@
 import ./dolphin { Steering }
 import ./forest { Forest }
+import ./leg { Leg }
 import ./things { Thing }
 import ./vector { Vector }
 
@@ -15,4 +16,21 @@ test "hints come once, one at a time, and don't give away a fish that she hasn't
 
   // The first hint ends at 7100, just as a click leaves, and its hiss takes a little over 100 ms.
   expect given == [(:look, 100), (:leaves, 7300)]
+}
+
+test "murk is explained first on leg 2 alone, and what it hides still gets its hint" {
+  leaf = Thing(:leaf, forest.start + Vector { x: 1100.0 }, 15.0)
+  var guide = Guide {}, given = List<(Int, Hint)>()
+  for leg in [Leg.second, Leg.third, Leg.first, Leg.second] {
+    var swim = Swim.through(Forest.of([leaf], []), leg: leg)
+    guide.start_swim()
+    for _ in 0..600 {
+      _ = swim.advance(50, Steering {}, :steady)
+      if guide.next_hint(swim, 50) is some(hint) { given.push((leg.number, hint)) }
+    }
+
+    expect swim.sight().marks.is_empty() == (leg != :first)
+  }
+
+  expect given == [(2, :murk), (2, :look), (2, :leaves), (2, :murk)]
 }

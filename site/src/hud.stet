@@ -60,7 +60,7 @@ view Gauge(leg: Leg, strength: Strength) {
       <progress aria-label="Strength" max={strength.full_ms} value={strength.left_ms}></progress>
       <b>"{strength.seconds()} s"</b>
     </p>
-    <p class="leg">"Leg {leg.number} of {Leg.all.size}"</p>
+    <p class="leg">"Leg {leg.number} of {Leg.all.size} · Marks stop at {leg.mark_limit / 100} m"</p>
   </div>
 }
 

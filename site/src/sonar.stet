@@ -1,5 +1,6 @@
 // Her hearing over time: the click that she's listening to, its echoes that are still on their way,
-// and the marks left by those that have arrived.
+// and the marks left by those that have arrived. Murk keeps some of those off the water, which is
+// up to `Swim.sight`.
 import ./clicks { Bearing, Click, Echo, Pace, is_true_echo, round_trip }
 import ./rays { Distance }
 import ./things { Point, Thing, Voice }

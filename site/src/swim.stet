@@ -5,7 +5,7 @@ import ./fish { Fish, shoal }
 import ./forest { Forest, Seed }
 import ./journal { Journal }
 import ./leg { Leg, Strength, bump_ms, fish_ms }
-import ./rays { Ray, misses, touches }
+import ./rays { Distance, Ray, misses, touches }
 import ./sonar { Mark, Sonar }
 import ./things { Point, Thing }
 
@@ -76,6 +76,23 @@ pub fn Swim.is_spent(self) -> Bool {
   claim result == (@strength is some(strength) and strength.left_ms == 0)
 
   @strength?.left_ms == 0
+}
+
+// All that the water may show of her hearing. Marks stop at `limit`, if there is one.
+pub data Sight { now: Size, click: Click?, marks: List<Mark>, limit: Distance? }
+
+// This is the only place where murk does anything. It goes by how far the echo came, and not by
+// where she is now.
+pub fn Swim.sight(self) -> Sight {
+  claim result.limit == @leg?.mark_limit
+  claim every mark in result.marks { @sonar.marks.has(mark) }
+  claim every mark in @sonar.marks {
+    result.marks.has(mark) == if @leg is some(leg) { mark.distance <= leg.mark_limit } else { true }
+  }
+
+  limit = @leg?.mark_limit
+  marks = @sonar.marks.filter(mark => mark.distance <= (limit else mark.distance))
+  Sight { now: @sonar.now, click: @sonar.click, marks, limit }
 }
 
 pub fn Swim.meters_to_river(self) -> Int {

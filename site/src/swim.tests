@@ -103,8 +103,8 @@ test "a leaf that lies on her brow doesn't answer, and she hears the trunk ahead
   expect first_echoes(among([leaf, trunk])) == first_echoes(among([trunk]))
 }
 
-fn first_echoes(take swim: Swim) -> List<Echo> {
-  [:clicked(echoes)] = swim.advance(0, Steering {}, :steady) else panic("not one click")
+fn first_echoes(take swim: Swim, pace: Pace = :steady) -> List<Echo> {
+  [:clicked(echoes)] = swim.advance(0, Steering {}, pace) else panic("not one click")
   echoes
 }
 
@@ -328,4 +328,57 @@ test "however she blunders about, her strength agrees with a plain count" {
   }
 
   expect swim.journal.bumps.size > 1 and swim.journal.catches.size > 1
+}
+
+// A thin trunk that one ray of her first Slow click meets at exactly this distance.
+fn trunk_at(bearing: Int, distance: Int) -> Thing {
+  angle = (F64(bearing) / 10.0).to_radians()
+  candidates = List.filled_by(20, i => {
+    Thing(:trunk, from_start(28.0, 0.0) + polar(angle, F64(distance) + F64(i) / 2.0), 6.0)
+  })
+
+  candidates.first_where(trunk => {
+    first_echoes(among([trunk]), pace: :slow).map(echo => echo.distance) == [distance]
+  }) else panic("no such trunk")
+}
+
+fn marked(swim: Swim) -> List<Int> { swim.sight().marks.map(mark => Int(mark.distance)) }
+
+test "on leg 4, echoes from beyond 5 m are heard and mapped, but leave no mark" {
+  trunks = [trunk_at(-225, 400), trunk_at(-105, 500), trunk_at(135, 501), trunk_at(255, 1200)]
+  var murky = on_leg(:fourth, things: trunks), free = among(trunks)
+  expect first_echoes(murky, pace: :slow) == first_echoes(free, pace: :slow)
+  expect first_echoes(murky, pace: :slow).map(echo => echo.arrives_at()) == [160, 200, 200, 480]
+  for ms in [0, 250, 250] {
+    expect murky.advance(u8(ms), Steering {}, :slow) == free.advance(u8(ms), Steering {}, :slow)
+  }
+
+  expect marked(murky) == [400, 500] and marked(free) == [400, 500, 501, 1200]
+  expect murky.journal.trees_heard == Set.of(trunks) and murky.journal.marks.size == 4
+
+  // As she comes nearer, only a new click can mark the third.
+  _ = play(edit murky, 1, ahead, pace: :buzz)
+  marks = murky.sight().marks
+  expect marks.count(mark => mark.click.number == 1) == 2
+  expect marks.any(mark => trunks[2].gap_to(mark.position()) < 2.0)
+}
+
+test "a leg sounds and is mapped just as a free swim is, and only has fewer marks" {
+  set_time_limit(120s)
+  (leg, limit) = each(
+    (Leg.first, 1800),
+    (Leg.second, 1000),
+    (Leg.third, 700),
+    (Leg.fourth, 500),
+    (Leg.fifth, 300),
+  )
+  var free = Swim(42)
+  var murky = Swim.through(free.forest, leg: leg)
+  while not free.has_arrived() {
+    (steering, pace) = (pilot.follow_channel(free), Pace.all[free.sonar.clicks_sent() % 4])
+    expect murky.advance(100, steering, pace) == free.advance(100, steering, pace)
+    expect murky.sight().marks == free.sonar.marks.filter(mark => mark.distance <= limit)
+  }
+
+  expect murky.journal == free.journal and free.sight().marks == free.sonar.marks
 }

@@ -42,7 +42,7 @@ fn paint(pen: Pen, screen: Screen) {
   fit(pen, screen.size)
   path = game.swim.journal.path
   wake = path[max(path.size - wake_size, 0)..]
-  dark_water.paint(pen, screen, game.camera, game.swim.dolphin, wake, game.swim.sonar)
+  dark_water.paint(pen, screen, game.camera, game.swim.dolphin, wake, game.swim.sight())
 }
 
 fn fit(pen: Pen, size: Vector) {
