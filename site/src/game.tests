@@ -1,10 +1,15 @@
 import test_tabs { css, wait }
 import ./dolphin { Steering }
-import ./player {
-  SilentSpeaker, check_fit, check_zoom_buttons, open_phone, river, strength,
-}
+import ./player { SilentSpeaker, check_fit, check_zoom_buttons, open_phone, river, strength }
+import ./sound/mix { Clip }
+import ./sound/synth
 
 with test_tabs, Speaker = SilentSpeaker {}
+
+fn heartbeats() -> Int {
+  beat = Clip.centered(synth.heartbeat())
+  Speaker.play.calls.count(call => call.args.clip == beat)
+}
 
 test "left alone on a journey, she runs out of strength, rests and may try again" {
   set_time_limit(10m)
@@ -20,16 +25,16 @@ test "left alone on a journey, she runs out of strength, rests and may try again
   tab.click("Swim on")
   expect strength(tab) == "150 s"
   wait(129_900ms)
-  expect strength(tab) == "21 s" and tab.count(css(".low")) == 0
+  expect strength(tab) == "21 s" and tab.count(css(".low")) == 0 and heartbeats() == 0
   wait(100ms)
-  expect strength(tab) == "20 s" and tab.count(css(".low")) == 1
+  expect strength(tab) == "20 s" and tab.count(css(".low")) == 1 and heartbeats() == 1
   wait(19_900ms)
   expect strength(tab) == "1 s"
   clips = Speaker.play.calls.size
   wait(100ms)
   expect tab.is_visible("Her strength ran out 83 m from the river.")
   wait(5s)
-  expect Speaker.play.calls.size == clips
+  expect Speaker.play.calls.size == clips and heartbeats() == 20
 
   // The map has what she heard, and nothing leads to the rest.
   check_fit(tab, ".arrival :is(h1, p, .frame, footer button)")
@@ -47,6 +52,8 @@ test "left alone on a journey, she runs out of strength, rests and may try again
   tab.click("Try again")
   expect strength(tab) == "180 s" and tab.has_text(css(".leg"), "Leg 1 of 5")
   expect tab.address() == "/?forest=42" and tab.count(css(".low")) == 0
+  wait(2s)
+  expect heartbeats() == 20
 }
 
 test "a leg can start over but not change its forest, and a free swim after it has no bar" {

@@ -18,7 +18,7 @@ const bite_range = 42.0
 const bump_speed = 90.0
 
 // Something that makes a sound.
-pub type Event = clicked(List<Echo>) | caught | bumped
+pub type Event = clicked(List<Echo>) | caught | bumped | heartbeat
 
 // A free swim has no `leg`, and no `strength` to run out of.
 pub type Swim {
@@ -205,9 +205,20 @@ pub fn Swim.advance(edit self, ms: u8, steering: Steering, pace: Pace) -> List<E
       or any echo in (old @sonar).awaited() { mark == Mark.of(echo) }
   }
 
+  // While 20 s or less remain, her heart beats each time that the seconds change.
+  claim result.count(event => event is :heartbeat)
+    == if @strength is some(after)
+        and 0 < after.left_ms <= 20_000
+        and after.seconds() != (old @strength)?.seconds() {
+          1
+        } else {
+          0
+        }
+
+  seconds = @strength?.seconds()
   var events = List<Event>(), done = 0
   while done < ms and not @is_spent() {
-    invariant every event in events { event is not :clicked(_) }
+    invariant every event in events { event is :bumped | :caught }
 
     step = min(min(Int(ms) - done, step_ms), @strength?.left_ms else step_ms)
     events.append(@move(step, steering))
@@ -215,7 +226,12 @@ pub fn Swim.advance(edit self, ms: u8, steering: Steering, pace: Pace) -> List<E
   }
 
   @journal.note_echoes(@sonar.listen(u16(done)))
-  if @sonar.is_ready() and not @is_spent() { events.push(:clicked(@click(pace))) }
+  if @is_spent() { return events }
+  if @strength is some(left) and left.is_low() and left.seconds() != seconds {
+    events.push(:heartbeat)
+  }
+
+  if @sonar.is_ready() { events.push(:clicked(@click(pace))) }
   events
 }
 
@@ -264,7 +280,7 @@ fn Swim.click(edit self, pace: Pace) -> List<Echo> {
 }
 
 fn Swim.move(edit self, ms: Size, steering: Steering) -> List<Event> {
-  claim every event in result { event is not :clicked(_) }
+  claim every event in result { event is :bumped | :caught }
   claim identical(@forest, old @forest) and identical(@sonar, old @sonar)
   claim identical(@journal.marks, old @journal.marks)
   claim identical(@journal.trees_heard, old @journal.trees_heard)

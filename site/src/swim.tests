@@ -267,6 +267,8 @@ test "a fish restores 15 s up to full, and a bump costs 5 s down to zero" {
   expect left_ms(swim) == 130_000
   happen_at(edit swim, 148_000, :caught)
   expect left_ms(swim) == 27_000
+  expect not play(edit swim, 6, Steering {}).has(:heartbeat)
+  expect play(edit swim, 4, Steering {}).count(event => event is :heartbeat) == 4
   happen_at(edit swim, 172_000, :bumped)
   expect left_ms(swim) == 0 and swim.is_spent() and not swim.has_arrived()
 }

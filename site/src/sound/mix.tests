@@ -141,3 +141,18 @@ test "an echo's side goes by her head, wherever she is and whichever way it poin
   expect click_with(click.echoes([disc(:trunk, x, y)]), Orchestra())
     == clip_of([disc(:trunk, 400, 200)])
 }
+
+test "a heartbeat is two slow throbs, deeper than the deepest echo" {
+  beat = synth.heartbeat()
+  expect starts_ms(beat) == [240] and beat.size < 1000 * 32
+  for start in [0, 240] {
+    throb = beat[start * 32..(start + 160) * 32]
+    expect peak(throb) > 0.15 and throb[..320].all(sample => sample.abs() < 0.02)
+    var count = 0
+    for i in 1..throb.size {
+      if throb[i - 1] < 0.0 <= throb[i] { count += 1 }
+    }
+
+    expect count * 1000 / 160 < pitch(:bank, 300) * 2 / 3
+  }
+}

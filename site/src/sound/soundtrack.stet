@@ -24,6 +24,7 @@ fn play_one(event: Event, swim: Swim) {
       :clicked(echoes) => identical(clip, mix.click_with(echoes, @orchestra))
       :caught => identical(clip, Clip.centered(synth.gulp()))
       :bumped => identical(clip, Clip.centered(synth.bump()))
+      :heartbeat => identical(clip, Clip.centered(synth.heartbeat()))
     }
   }
 
@@ -31,6 +32,7 @@ fn play_one(event: Event, swim: Swim) {
     :clicked(echoes) => Speaker.play(mix.click_with(echoes, @orchestra))
     :caught => Speaker.play(Clip.centered(synth.gulp()))
     :bumped => Speaker.play(Clip.centered(synth.bump()))
+    :heartbeat => Speaker.play(Clip.centered(synth.heartbeat()))
   }
 
   // The river's rumble grows as she nears it, and is loudest when she faces it.

@@ -102,6 +102,15 @@ pub fn bump() -> List<F32> {
   wave(300, t => 0.5 * strike(t, 0.004, 0.05) * sine(110.0 - 90.0 * t, t))
 }
 
+// Two soft throbs, deeper and slower to swell than any echo. Their overtones are for small speakers.
+pub fn heartbeat() -> List<F32> { wave(500, t => throb(52.0, t) + 0.75 * throb(62.0, t - 0.24)) }
+
+fn throb(hertz: F64, time: F64) -> F64 {
+  if not 0.0 < time < 0.16 { return 0.0 }
+  tone = [1.0, 2.0, 3.0, 4.0].sum(overtone => sine(overtone * hertz, time) / overtone.pow(1.3))
+  0.22 * sine(0.5 / 0.16, time).powi(2) * tone
+}
+
 // Two rising bubbles.
 pub fn gulp() -> List<F32> { wave(400, t => bubble(420.0, t) + bubble(630.0, t - 0.09)) }
 
