@@ -1,4 +1,5 @@
 // Five legs, each through the forest after the last one's.
+import json { Json }
 import ./forest { Seed }
 import ./leg { Leg }
 import ./swim { Swim }
@@ -6,6 +7,8 @@ import ./swim { Swim }
 // `times` has the whole seconds of each leg that's finished.
 pub type Journey { pub readonly first: Seed, pub readonly times: List<u32> }
   claim @times.size <= 5
+
+pub Journey is Json
 
 pub fn Journey.new(first: Seed) -> Journey { Journey { first, times: [] } }
 
@@ -37,16 +40,19 @@ pub spec fn Journey.is_advanced_by(self, swim: Swim) -> Bool {
     and swim.forest.seed == @seed()
 }
 
+// It's `earlier` with one more time, which is the swim's, rounded down.
+pub spec fn Journey.is_one_leg_past(self, earlier: Journey, swim: Swim) -> Bool {
+  @first == earlier.first
+    and @times.size == earlier.times.size + 1
+    and @times[..earlier.times.size] == earlier.times
+    and @times[earlier.times.size] == swim.sonar.now / 1000
+}
+
 // Returns false if the swim doesn't finish the leg that's awaited.
 pub fn Journey.finish_leg(edit self, swim: Swim) -> Bool {
   claim result == (old self).is_advanced_by(swim)
   claim if not result { identical(self, old self) }
-  claim if result {
-    @first == old @first
-      and @times.size == old @times.size + 1
-      and @times[..@times.size - 1] == old @times
-      and @times[@times.size - 1] == swim.sonar.now / 1000
-  }
+  claim if result { @is_one_leg_past(old self, swim) }
 
   // No swim counts twice.
   claim not @is_advanced_by(swim)
