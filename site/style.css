@@ -58,6 +58,16 @@ main:has(.gauge) .toasts {
   --toasts-inset: 7.5rem auto auto 1rem;
 }
 
+main:has(.gauge .unsaved) .toasts {
+  --toasts-inset: 9rem auto auto 1rem;
+}
+
+.unsaved {
+  flex-basis: 100%;
+  margin: 0;
+  color: #ffb055;
+}
+
 .toast {
   background: #14100ce0;
   font: italic 1.05rem / 1.35 var(--font-heading);

@@ -1,4 +1,5 @@
 // Swim a river dolphin through a flooded forest, by ear.
+import widgets/dialog { ConfirmDialog }
 import widgets/toasts { ToastList }
 import ./arrival { Arrival, Rest }
 import ./commands
@@ -34,6 +35,7 @@ view Page() {
       :resting => <Rest/>
     }
     if game.phase == :paused { <PauseMenu/> }
+    <ConfirmDialog/>
     <ToastList/>
   </main>
 }

@@ -29,7 +29,7 @@ h1 {
   outline: none;
 }
 
-p {
+.resting p {
   margin: 0;
   color: var(--dim);
 }

@@ -5,6 +5,7 @@ import widgets/toasts
 import ./game
 import ./journey { Journey }
 import ./map { ForestMap, Layer }
+import ./saves
 
 pub view Arrival() {
   var shown = Layer.forest
@@ -28,6 +29,13 @@ pub view Arrival() {
     </header>
     <tabs.Panel id="layers" class="map"><ForestMap shown={@shown}/></tabs.Panel>
     <footer>
+      if game.journey is not none {
+        if game.is_passed_over {
+          <p class="unsaved" role="status">"This leg wasn't saved, as the kept journey has changed."</p>
+        } else {
+          <saves.Refusal/>
+        }
+      }
       if @is_last and game.journey is some(journey) {
         <Times journey={journey}/>
       } else {
@@ -95,6 +103,7 @@ view Times(journey: Journey) {
       <div><dt>"Leg {i + 1}"</dt><dd>{clock(time)}</dd></div>
     }
     <div class="total"><dt>"Total"</dt><dd>{clock(journey.total())}</dd></div>
+    if saves.best is some(best) { <div><dt>"Best"</dt><dd>{clock(best)}</dd></div> }
   </dl>
 }
 

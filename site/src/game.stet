@@ -1,5 +1,6 @@
 // The page's state: the swim that's under way, and the view of it.
 import router
+import widgets/dialog
 import widgets/toasts
 import ./camera { Camera, Screen }
 import ./clicks { Pace }
@@ -7,6 +8,7 @@ import ./forest { Forest, Seed }
 import ./hints { Guide, hint_ms }
 import ./input
 import ./journey { Journey }
+import ./saves
 import ./sound/soundtrack
 import ./sound/speaker { Speaker }
 import ./swim { Swim }
@@ -15,11 +17,15 @@ pub type Phase = title | swimming | paused | arrived | resting
 
 pub var phase = Phase.title
 pub var swim = Swim(seed_in_address() else random_seed())
-pub var journey: Journey? = none
 pub var camera = Camera(@swim.dolphin, :steady)
 pub var is_muted = false
 var chosen_pace = Pace.steady
 var guide = Guide {}
+
+// The journey that this tab is swimming. Another tab may have taken the kept one further, and then
+// a leg that she finishes here is passed over.
+pub var journey: Journey? = none
+pub var is_passed_over = false
 
 pub live pace = if input.is_buzzing { Pace.buzz } else { @chosen_pace }
 
@@ -31,7 +37,26 @@ pub fn dive() { start(Swim.through(@swim.forest)) }
 
 pub fn dive_into_new_forest() { start(Swim(random_seed())) }
 pub fn start_over() { start(Swim.through(@swim.forest, leg: @swim.leg)) }
-pub fn begin_journey() { swim_on(Journey(@swim.forest.seed)) }
+
+pub action begin_journey() {
+  skip if running
+
+  first = @swim.forest.seed
+  var given_up: Journey? = none
+  while saves.begin(first, given_up) is some(at_stake) {
+    is_agreed = await dialog.confirm(
+      "Begin another journey?",
+      detail: "The one under way would be lost, with {at_stake.times.size.with_noun("finished leg", "finished legs")}.",
+      accept: "Begin again",
+      decline: "Keep it",
+      is_destructive: true,
+    )
+    if not is_agreed { return }
+    given_up = at_stake
+  }
+
+  swim_on(Journey(first))
+}
 
 // Starts the leg that this journey awaits.
 pub fn swim_on(take next: Journey) {
@@ -119,10 +144,21 @@ fn play(ms: u8, screen: Screen) {
 }
 
 fn arrive() {
-  if edit @journey is some(journey) { _ = journey.finish_leg(@swim) }
+  if @swim.leg is not none { finish_leg() }
   @phase = :arrived
   input.release_all()
   soundtrack.celebrate()
+}
+
+// The kept journey may have other times than this tab's for earlier legs, and those are what count.
+fn finish_leg() {
+  kept = saves.finish_leg(@swim)
+  @is_passed_over = kept is none
+  if kept is not none {
+    @journey = kept
+  } else if edit @journey is some(journey) {
+    _ = journey.finish_leg(@swim)
+  }
 }
 
 fn rest() {

@@ -4,6 +4,7 @@ import widgets/tooltips { Tooltips }
 import ./clicks { Pace }
 import ./game
 import ./leg { Leg, Strength }
+import ./saves
 import ./stick { Stick }
 
 pub view Hud() {
@@ -61,6 +62,7 @@ view Gauge(leg: Leg, strength: Strength) {
       <b>"{strength.seconds()} s"</b>
     </p>
     <p class="leg">"Leg {leg.number} of {Leg.all.size} · Marks stop at {leg.mark_limit / 100} m"</p>
+    <saves.Refusal/>
   </div>
 }
 

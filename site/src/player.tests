@@ -124,8 +124,12 @@ pub fn swim_to_the_river(tab: BrowserTab, take twin: Swim, frame_ms: u8 = 100, l
   twin
 }
 
-pub fn swim_leg(tab: BrowserTab, leg: Leg, seed: Seed) -> Swim {
+pub fn swim_leg(tab: BrowserTab, leg: Leg, seed: Seed, idle_ms: Int = 0) -> Swim {
   expect tab.address() == "/?forest={seed}" and tab.has_text(css(".leg"), "Leg {leg.number} of 5")
   expect strength(tab) == "{200 - 20 * leg.number} s"
-  swim_to_the_river(tab, Swim.through(Forest(seed), leg: leg))
+  var twin = Swim.through(Forest(seed), leg: leg)
+  for ms in [0].list() + List.filled(idle_ms / 100, 100) { _ = twin.advance(u8(ms), Steering {}, :steady) }
+
+  wait(Duration.from_ms(idle_ms))
+  swim_to_the_river(tab, twin)
 }

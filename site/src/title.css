@@ -69,7 +69,8 @@ small {
 }
 
 .start {
-  padding: 0.75rem 2rem;
+  flex: auto;
+  padding: 0.75rem 1.5rem;
   font-size: 1.1rem;
 }
 

@@ -1,6 +1,8 @@
 // The first screen, which teaches the sounds and the controls.
 import icons { Icon }
 import ./game
+import ./leg { Leg }
+import ./saves
 import ./sound/soundtrack
 import ./things { Kind }
 
@@ -23,6 +25,12 @@ pub view Title() {
       <kbd>"W"</kbd> <kbd>"A"</kbd> <kbd>"S"</kbd> <kbd>"D"</kbd>
       " or the arrow keys, and turn her head with the pointer."
     </p>
+    <saves.Refusal/>
+    if saves.journey is some(journey) and journey.leg() is some(leg) {
+      <button class="start" on.click={game.swim_on(journey)}>
+        "Continue: leg {leg.number} of {Leg.all.size}"
+      </button>
+    }
     <div class="row">
       <button class="primary start" autofocus on.click={game.dive()}>"Dive in"</button>
       <button class="start" on.click={game.begin_journey()}>"Begin a journey"</button>

@@ -1,0 +1,135 @@
+import json
+import test_tabs { BrowserTab, css, open_tab, wait }
+import ./player { check_fit, open_phone, strength, swim_leg, swim_to_the_river }
+
+with test_tabs
+
+const refusal = "This browser won't save the journey."
+const passed_over = "This leg wasn't saved, as the kept journey has changed."
+const end_screen = ".arrival :is(h1, p, [role=tab], .frame, dt, dd, footer button)"
+
+fn open_with(saved: Str) -> BrowserTab {
+  tab = open_phone("/?forest=7")
+  tab.store(:local, "journey", saved)
+  tab
+}
+
+fn offers(tab: BrowserTab) -> List<Text> { tab.texts(css(".start")) }
+fn kept(tab: BrowserTab) -> Kept? { json.try_decode<Kept>(try tab.stored(:local, "journey")) }
+
+fn times(tab: BrowserTab) -> List<Int> {
+  found = kept(tab)?.journey else panic("no journey is kept")
+  found.times.map(time => Int(time))
+}
+
+test "a journey outlasts a visit to another forest, a free swim and a change of mind" {
+  set_time_limit(10m)
+  tab = open_phone("/?forest=42")
+  tab.click("Begin a journey")
+  first = swim_leg(tab, :first, 42)
+  tab.click("Next forest")
+  second = swim_leg(tab, :second, 43)
+  tab.visit("/?forest=7")
+  wait(500ms)
+  expect offers(tab) == ["Continue: leg 3 of 5", "Dive in", "Begin a journey"]
+  check_fit(tab, ".title :is(h1, p, button, .row > small)")
+  saved = tab.stored(:local, "journey")
+  tab.click("Dive in")
+  _ = swim_to_the_river(tab, Swim(7))
+  check_fit(tab, end_screen)
+  tab.click("Back to the title")
+  tab.click("Begin a journey")
+  tab.click("Keep it")
+  expect tab.stored(:local, "journey") == saved
+  expect times(tab) == [first.sonar.now / 1000, second.sonar.now / 1000]
+  tab.click("Continue: leg 3 of 5")
+  expect tab.address() == "/?forest=44" and strength(tab) == "140 s"
+  expect tab.texts(css(".leg")) == ["Leg 3 of 5 · Marks stop at 7 m"]
+}
+
+test "beginning again asks about the legs that are kept now, even if this tab hasn't heard of them" {
+  set_time_limit(2m)
+  tab = open_with(`{"journey":{"first":42,"times":[]},"best":358}`)
+  tab.store(:local, "journey", `{"journey":{"first":42,"times":[50]},"best":358}`, is_heard: false)
+  tab.click("Begin a journey")
+  expect tab.has_text(css("dialog"), "1 finished leg.")
+  tab.store(:local, "journey", `{"journey":{"first":42,"times":[50,60]},"best":358}`)
+  tab.click("Begin again")
+  expect tab.has_text(css("dialog"), "2 finished legs.") and times(tab) == [50, 60]
+  tab.click("Begin again")
+  expect tab.address() == "/?forest=7" and strength(tab) == "180 s"
+  expect kept(tab)?.journey == Journey(7) and kept(tab)?.best == 358
+}
+
+test "of two tabs, only the one that finishes a leg first saves it" {
+  set_time_limit(10m)
+  late = open_with(`{"journey":{"first":42,"times":[50]}}`)
+  late.click("Continue: leg 2 of 5")
+  late.hide()
+  early = open_phone("/")
+  early.click("Continue: leg 2 of 5")
+
+  // She dawdles, so that this tab's time can be told from the other's.
+  second = swim_leg(early, :second, 43, idle_ms: 3000)
+  early.click("Next forest")
+  third = swim_leg(early, :third, 44)
+  expect not early.is_visible(passed_over)
+  early.close()
+  late.show()
+  wait(500ms)
+  late.click("Swim on")
+  expect swim_leg(late, :second, 43).sonar.now < second.sonar.now - 1000
+  expect late.is_visible(passed_over)
+  check_fit(late, end_screen)
+  late.reload()
+  expect offers(late)[0] == "Continue: leg 4 of 5"
+  expect times(late) == [50, second.sonar.now / 1000, third.sonar.now / 1000]
+}
+
+test "a slower journey leaves the best total, and nothing else" {
+  set_time_limit(5m)
+  tab = open_with(`{"journey":{"first":42,"times":[61,70,55,143]},"best":358}`)
+  tab.reload()
+  wait(500ms)
+  tab.click("Continue: leg 5 of 5")
+  expect swim_leg(tab, :fifth, 46).sonar.now / 1000 == 41
+  expect tab.texts(css("dl > div")) == [
+    "Leg 1 1:01", "Leg 2 1:10", "Leg 3 0:55", "Leg 4 2:23", "Leg 5 0:41", "Total 6:10", "Best 5:58",
+  ]
+  tab.click("Back to the title")
+  expect offers(tab) == ["Dive in", "Begin a journey"]
+  expect tab.stored(:local, "journey") == `{"best":358}`
+}
+
+test "with unreadable data, the title is a new player's, and a journey can be begun and kept" {
+  set_time_limit(2m)
+  new = open_tab("/?forest=7", browser: "new")
+  expected = new.screen()
+  new.close()
+  tab = open_tab("/?forest=7")
+  tab.store(:local, "journey", each("nonsense", `{"journey":{"first":42,"times":[1,2,3,4,5]}}`))
+  tab.reload()
+  expect tab.screen() == expected
+  tab.click("Begin a journey")
+  tab.visit("/?forest=8")
+  tab.click("Continue: leg 1 of 5")
+  expect tab.address() == "/?forest=7"
+}
+
+test "if the browser won't save, the journey plays on and the page says so" {
+  set_time_limit(5m)
+  tab = open_phone("/?forest=42")
+  tab.set_storage_full(true)
+  tab.click("Begin a journey")
+  expect tab.is_visible(refusal)
+  check_fit(tab, ".hud p, .hud button, .stick, .toast")
+  _ = swim_leg(tab, :first, 42)
+  expect tab.is_visible(refusal) and not tab.is_visible(passed_over) and kept(tab) is none
+  check_fit(tab, end_screen)
+  tab.click("Next forest")
+  expect strength(tab) == "160 s"
+  tab.press("escape")
+  tab.click("Back to the title")
+  expect tab.is_visible(refusal) and offers(tab)[0] == "Continue: leg 2 of 5"
+  check_fit(tab, ".title :is(h1, p, button, .row > small)")
+}
