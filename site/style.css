@@ -62,10 +62,15 @@ main:has(.gauge .unsaved) .toasts {
   --toasts-inset: 9rem auto auto 1rem;
 }
 
+main:has(.gauge) dialog[open] .toasts {
+  --toasts-inset: 1rem auto auto 1rem;
+}
+
 .unsaved {
   flex-basis: 100%;
   margin: 0;
-  color: #ffb055;
+  color: var(--ink);
+  font-weight: 600;
 }
 
 .toast {

@@ -44,6 +44,14 @@ p b {
   justify-items: center;
 }
 
+/* Where there's room, it keeps out of her beam. */
+@media (width >= 40rem) {
+  .gauge {
+    justify-self: start;
+    justify-items: start;
+  }
+}
+
 .strength {
   color: var(--bar);
 }
@@ -55,8 +63,10 @@ p b {
 
 progress {
   width: 11rem;
-  accent-color: var(--bar);
 }
+
+progress::-webkit-progress-value { background: var(--bar); }
+progress::-moz-progress-bar { background: var(--bar); }
 
 .low {
   --bar: #ff5a45;

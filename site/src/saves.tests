@@ -1,5 +1,5 @@
 import json
-import test_tabs { BrowserTab, css, open_tab, wait }
+import test_tabs { BoundingBox, BrowserTab, css, open_tab, wait }
 import ./player { check_fit, open_phone, strength, swim_leg, swim_to_the_river }
 
 with test_tabs
@@ -22,6 +22,13 @@ fn times(tab: BrowserTab) -> List<Int> {
   found.times.map(time => Int(time))
 }
 
+fn check_title(tab: BrowserTab) {
+  parts = ".title :is(h1, p, button, .row > small)"
+  check_fit(tab, parts)
+  dolphin = BoundingBox { x: 165.0, y: 440.0, width: 60.0, height: 105.0 }
+  expect tab.bounding_boxes(css(parts)).all(box => not box.overlaps(dolphin))
+}
+
 test "a journey outlasts a visit to another forest, a free swim and a change of mind" {
   set_time_limit(10m)
   tab = open_phone("/?forest=42")
@@ -32,7 +39,7 @@ test "a journey outlasts a visit to another forest, a free swim and a change of 
   tab.visit("/?forest=7")
   wait(500ms)
   expect offers(tab) == ["Continue: leg 3 of 5", "Dive in", "Begin a journey"]
-  check_fit(tab, ".title :is(h1, p, button, .row > small)")
+  check_title(tab)
   saved = tab.stored(:local, "journey")
   tab.click("Dive in")
   _ = swim_to_the_river(tab, Swim(7))
@@ -131,5 +138,5 @@ test "if the browser won't save, the journey plays on and the page says so" {
   tab.press("escape")
   tab.click("Back to the title")
   expect tab.is_visible(refusal) and offers(tab)[0] == "Continue: leg 2 of 5"
-  check_fit(tab, ".title :is(h1, p, button, .row > small)")
+  check_title(tab)
 }

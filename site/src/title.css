@@ -29,6 +29,10 @@ h1 i::after {
   font: 1.25rem / 1.45 var(--font-heading);
 }
 
+.how {
+  margin: 0;
+}
+
 .how,
 small {
   color: var(--dim);
@@ -64,8 +68,13 @@ small {
 .chirp { color: #7fd8ff; }
 .thud { color: #b08ae0; }
 
+.starts {
+  display: grid;
+  gap: 0.6rem;
+}
+
 .row {
-  --gap: 1rem;
+  --gap: 0.6rem;
 }
 
 .start {
@@ -81,10 +90,12 @@ small {
   }
 
   h1 {
+    margin: 0;
     font-size: 2.4rem;
   }
 
   .lead {
+    margin: 0;
     font-size: 1.05rem;
   }
 }
@@ -92,7 +103,7 @@ small {
 /* On a phone the words go at the top, and leave her in view below them. */
 @media (width < 40rem) {
   .title {
-    grid-template-rows: auto auto 1fr;
+    grid-template-rows: auto auto auto 1fr;
     align-items: start;
     background: linear-gradient(#050404e0 30%, transparent 48% 72%, #050404e0 85%);
   }

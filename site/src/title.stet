@@ -25,24 +25,26 @@ pub view Title() {
       <kbd>"W"</kbd> <kbd>"A"</kbd> <kbd>"S"</kbd> <kbd>"D"</kbd>
       " or the arrow keys, and turn her head with the pointer."
     </p>
-    <saves.Refusal/>
-    if saves.journey is some(journey) and journey.leg() is some(leg) {
-      <button class="start" on.click={game.swim_on(journey)}>
-        "Continue: leg {leg.number} of {Leg.all.size}"
-      </button>
-    }
-    <div class="row">
-      <button class="primary start" autofocus on.click={game.dive()}>"Dive in"</button>
-      <button class="start" on.click={game.begin_journey()}>"Begin a journey"</button>
-    </div>
-    <div class="row">
-      if game.is_muted {
-        <button class="ghost" on.click={game.toggle_sound()}>
-          <Icon name={icons.volume_x}/>"Unmute"
+    <div class="starts">
+      <saves.Refusal/>
+      if saves.journey is some(journey) and journey.leg() is some(leg) {
+        <button class="start" on.click={game.swim_on(journey)}>
+          "Continue: leg {leg.number} of {Leg.all.size}"
         </button>
-      } else {
-        <small><Icon name={icons.headphones}/>" Best with headphones"</small>
       }
+      <div class="row">
+        <button class="primary start" autofocus on.click={game.dive()}>"Dive in"</button>
+        <button class="start" on.click={game.begin_journey()}>"Begin a journey"</button>
+      </div>
+      <div class="row">
+        if game.is_muted {
+          <button class="ghost" on.click={game.toggle_sound()}>
+            <Icon name={icons.volume_x}/>"Unmute"
+          </button>
+        } else {
+          <small><Icon name={icons.headphones}/>" Best with headphones"</small>
+        }
+      </div>
     </div>
   </section>
 }
