@@ -4,7 +4,9 @@ import ./dolphin { Steering, widest_look }
 import ./forest { Seed }
 import ./player { SilentSpeaker }
 import ./sonar { Mark }
+import ./sound/mix { Clip }
 import ./sound/speaker { Speaker }
+import ./sound/synth { Orchestra }
 import ./swim { Swim }
 import ./things { Voice }
 import ./vector { polar }
@@ -232,4 +234,67 @@ test "marks fade steadily, and are almost gone before they vanish" {
   // The fish that chirped are still there, and nothing shows it.
   shoal = twins.twin.fish[..3]
   expect shoal.all(one => twins.shows(one.position) and twins.color_at(one.position).a == 0)
+}
+
+// The page's first half second of leg 4 in forest 42, or of a free swim there.
+fn first_click(is_murky: Bool) -> BrowserTab {
+  tab = open_tab("/?forest=42")
+  tab.store(:local, "journey", `{"journey":{"first":39,"times":[50,50,50]}}`)
+  tab.set_frame_rate(20)
+  wait(250ms)
+  tab.focus(if is_murky { "Continue: leg 4 of 5" } else { "Dive in" })
+  tab.press("enter")
+  tab
+}
+
+test "on leg 4, nothing on the water tells of an echo from beyond the line at 5 m" {
+  set_time_limit(3m)
+  var twin = Swim(42)
+  for ms in [0, 250, 240] { _ = twin.advance(u8(ms), Steering {}, :steady) }
+
+  brow = twin.dolphin.brow()
+  near = twin.sonar.marks.filter(mark => mark.distance <= 500)
+  far = twin.sonar.marks.filter(mark => 530 < mark.distance < 1100)
+  expect near.size > 0 and far.size > 10
+  is_murky = each(true, false)
+  tab = first_click(is_murky)
+  wait(450ms)
+  for mark in near { expect color_at(tab, mark.position()).a > 100 }
+  for mark in far[..10] {
+    if not is_murky {
+      expect color_at(tab, mark.position()).a > 100
+      continue
+    }
+
+    // Neither a mark nor a shadow in the wave sets its side of the beam apart from the other.
+    for place in [mark.position(), brow + (mark.position() - brow).with_length(1080.0)] {
+      mirrored = Vector { x: place.x, y: 2.0 * brow.y - place.y }
+      expect (color_at(tab, place).a - color_at(tab, mirrored).a).abs() <= 2
+    }
+  }
+
+  line = List.filled_by(12, i => color_at(tab, brow + polar(F64(i) * 0.01, 500.0)).a)
+  expect line.any(opacity => opacity > 70) == is_murky and line.any(opacity => opacity < 50)
+  expect Speaker.play.calls[0].args.clip == first_clip()
+}
+
+fn first_clip() -> Clip {
+  var free = Swim(42)
+  [:clicked(echoes)] = free.advance(0, Steering {}, :steady) else panic("not one click")
+  mix.click_with(echoes, Orchestra())
+}
+
+test "leg 2 explains the murk, and does again on another try" {
+  set_time_limit(2m)
+  tab = open_tab("/")
+  tab.store(:local, "journey", `{"journey":{"first":1,"times":[50]}}`)
+  tab.set_frame_rate(10)
+  tab.click("Continue: leg 2 of 5")
+  expect tab.has_text(css(".toast"), "murky")
+  wait(7500ms)
+  expect not tab.has_text(css(".toast"), "murky")
+  tab.press("escape")
+  tab.click("Start over")
+  wait(7s)
+  expect tab.has_text(css(".toast"), "murky")
 }
