@@ -7,6 +7,7 @@ import ./game
 import ./hud { Hud }
 import ./input
 import ./pause { PauseMenu }
+import ./saves
 import ./sonar
 import ./sound/soundtrack
 import ./sound/speaker { Speaker, WebAudio }
@@ -24,6 +25,11 @@ claim never uses soundtrack.play except [game.play]
 // reports.
 claim never uses sonar.Sonar.send except [swim.Swim.advance]
 claim never uses swim.Swim.advance except [game.play]
+
+// What's kept only changes by the rules in kept.stet, and only the code that asks may begin a
+// journey.
+claim never uses Storage.set except [saves.begin, saves.finish_leg]
+claim never uses saves.begin except [game.begin_journey]
 
 view Page() {
   <main class="dark" on.keydown={press(event)} on.keyup={input.release(event)}>

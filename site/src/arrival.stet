@@ -31,7 +31,9 @@ pub view Arrival() {
     <footer>
       if game.journey is not none {
         if game.is_passed_over {
-          <p class="unsaved" role="status">"This leg wasn't saved, as the kept journey has changed."</p>
+          <p class="unsaved" role="status">
+            "This leg wasn't saved, as the kept journey has changed."
+          </p>
         } else {
           <saves.Refusal/>
         }

@@ -98,7 +98,9 @@ test "a whole journey leads from forest to forest, and ends with its times" {
     tab.click("Next forest")
   }
 
-  for label in ["Total", "Best"] { figures.push("{label} {total / 60}:{(total % 60).zero_pad(2)}") }
+  for label in ["Total", "Best"] {
+    figures.push("{label} {total / 60}:{(total % 60).zero_pad(2)}")
+  }
 
   expect tab.texts(css("dl > div")) == figures
   expect tab.texts(css("footer button")) == ["Back to the title"]

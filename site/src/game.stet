@@ -41,6 +41,7 @@ pub fn start_over() { start(Swim.through(@swim.forest, leg: @swim.leg)) }
 pub action begin_journey() {
   skip if running
 
+  // Another tab may finish a leg while the question is open, and then it's asked again.
   first = @swim.forest.seed
   var given_up: Journey? = none
   while saves.begin(first, given_up) is some(at_stake) {
@@ -120,7 +121,10 @@ pub fn toggle_sound() {
 pub fn advance(ms: u8, screen: Screen) {
   match @phase {
     :title => @swim.look_around(ms)
-    :swimming => play(ms, screen)
+    :swimming => {
+      play(ms, screen)
+      if @swim.has_arrived() { arrive() } else if @swim.is_spent() { rest() }
+    }
     :paused | :arrived | :resting => {}
   }
 }
@@ -139,8 +143,6 @@ fn play(ms: u8, screen: Screen) {
   if @guide.next_hint(@swim, ms) is some(hint) {
     toasts.show(hint.text, duration: Duration.from_ms(hint_ms))
   }
-
-  if @swim.has_arrived() { arrive() } else if @swim.is_spent() { rest() }
 }
 
 fn arrive() {

@@ -27,11 +27,7 @@ pub fn Journey.seed(self) -> Seed {
   (@first - 1 + @times.size) % 99_999 + 1
 }
 
-pub fn Journey.total(self) -> Size {
-  claim result == @times.sum(time => Int(time))
-
-  @times.sum(time => Int(time))
-}
+pub fn Journey.total(self) -> Size { @times.sum(time => Int(time)) }
 
 // The swim is the very leg that's awaited, in its own forest, and she has reached the river.
 pub spec fn Journey.is_advanced_by(self, swim: Swim) -> Bool {

@@ -84,7 +84,12 @@ fn keys_for(steering: Steering) -> List<Text> {
 
 // The pilot swims a twin of the swim that the page has just started, and presses the same keys on
 // the page, frame by frame.
-pub fn swim_to_the_river(tab: BrowserTab, take twin: Swim, frame_ms: u8 = 100, lets_go: Bool = true) -> Swim {
+pub fn swim_to_the_river(
+  tab: BrowserTab,
+  take twin: Swim,
+  frame_ms: u8 = 100,
+  lets_go: Bool = true,
+) -> Swim {
   var held = List<Text>()
 
   // A test's step is followed by a frame that takes no time, in which she sends her first click.
@@ -109,7 +114,11 @@ pub fn swim_to_the_river(tab: BrowserTab, take twin: Swim, frame_ms: u8 = 100, l
       }
 
       time += 100ms
-      if twin.has_arrived() or twin.sonar.now % 5000 == 0 or pilot.follow_channel(twin) != steering { break }
+      if twin.has_arrived()
+          or twin.sonar.now % 5000 == 0
+          or pilot.follow_channel(twin) != steering {
+        break
+      }
     }
 
     wait(time)
@@ -119,7 +128,9 @@ pub fn swim_to_the_river(tab: BrowserTab, take twin: Swim, frame_ms: u8 = 100, l
     }
   }
 
-  if lets_go { for key in held { tab.key_up(key) } }
+  if lets_go {
+    for key in held { tab.key_up(key) }
+  }
 
   twin
 }
@@ -128,7 +139,9 @@ pub fn swim_leg(tab: BrowserTab, leg: Leg, seed: Seed, idle_ms: Int = 0) -> Swim
   expect tab.address() == "/?forest={seed}" and tab.has_text(css(".leg"), "Leg {leg.number} of 5")
   expect strength(tab) == "{200 - 20 * leg.number} s"
   var twin = Swim.through(Forest(seed), leg: leg)
-  for ms in [0].list() + List.filled(idle_ms / 100, 100) { _ = twin.advance(u8(ms), Steering {}, :steady) }
+  for ms in [0].list() + List.filled(idle_ms / 100, 100) {
+    _ = twin.advance(u8(ms), Steering {}, :steady)
+  }
 
   wait(Duration.from_ms(idle_ms))
   swim_to_the_river(tab, twin)

@@ -68,6 +68,18 @@ test "beginning again asks about the legs that are kept now, even if this tab ha
   expect kept(tab)?.journey == Journey(7) and kept(tab)?.best == 358
 }
 
+test "holding Enter on the button that begins a journey doesn't answer its question" {
+  set_time_limit(2m)
+  tab = open_with(`{"journey":{"first":42,"times":[50]}}`)
+  tab.focus("Begin a journey")
+  tab.key_down("enter")
+  expect tab.is_visible("Begin another journey?")
+  for _ in 0..3 { tab.key_repeat("enter") }
+
+  tab.key_up("enter")
+  expect times(tab) == [50]
+}
+
 test "of two tabs, only the one that finishes a leg first saves it" {
   set_time_limit(10m)
   late = open_with(`{"journey":{"first":42,"times":[50]}}`)

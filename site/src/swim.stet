@@ -148,6 +148,13 @@ spec fn Swim.has_paid_for(self, earlier: Swim, ms: Int) -> Bool {
     and ms <= before.left_ms + gained
 }
 
+// While 20 s or less remain, her heart beats each time that the seconds change.
+spec fn Swim.has_beaten(self, earlier: Swim) -> Bool {
+  @strength is some(after)
+    and 0 < after.left_ms <= 20_000
+    and after.seconds() != earlier.strength?.seconds()
+}
+
 // She waits where she is without clicking, and swings her head in time with her tail.
 pub fn Swim.look_around(edit self, ms: u8) {
   steering = Steering { look: (@dolphin.stroke / 2.0).sin() }
@@ -205,15 +212,7 @@ pub fn Swim.advance(edit self, ms: u8, steering: Steering, pace: Pace) -> List<E
       or any echo in (old @sonar).awaited() { mark == Mark.of(echo) }
   }
 
-  // While 20 s or less remain, her heart beats each time that the seconds change.
-  claim result.count(event => event is :heartbeat)
-    == if @strength is some(after)
-        and 0 < after.left_ms <= 20_000
-        and after.seconds() != (old @strength)?.seconds() {
-          1
-        } else {
-          0
-        }
+  claim result.count(event => event is :heartbeat) == if @has_beaten(old self) { 1 } else { 0 }
 
   seconds = @strength?.seconds()
   var events = List<Event>(), done = 0

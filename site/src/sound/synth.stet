@@ -102,8 +102,11 @@ pub fn bump() -> List<F32> {
   wave(300, t => 0.5 * strike(t, 0.004, 0.05) * sine(110.0 - 90.0 * t, t))
 }
 
-// Two soft throbs, deeper and slower to swell than any echo. Their overtones are for small speakers.
-pub fn heartbeat() -> List<F32> { wave(500, t => throb(52.0, t) + 0.75 * throb(62.0, t - 0.24)) }
+// Two soft throbs, deeper and slower to swell than any echo. Their overtones are for small
+// speakers.
+pub fn heartbeat() -> List<F32> {
+  wave(500, t => throb(52.0, t) + 0.75 * throb(62.0, t - 0.24))
+}
 
 fn throb(hertz: F64, time: F64) -> F64 {
   if not 0.0 < time < 0.16 { return 0.0 }
