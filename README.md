@@ -14,6 +14,11 @@ It's best with headphones. All of the sound is synthesized by the page.
 
 Each forest grows from a number, which is kept in the address, so a link such as `?forest=1` shares it.
 
+## Questions for the owner
+
+- **Should a click's wave be drawn beyond the murk's limit?** It fades out there, since its shadows would show just where the unmarked trunks are. The other way is to leave it as in a free swim, which makes the murk easier to see through.
+- **Should a tab that has fallen behind jump to the kept journey?** It says that its leg wasn't saved, and goes on to its own next one, so no leg is skipped. It takes up the kept times when it finishes the awaited leg. If it never does, its total can't be the best.
+
 ## A journey
 
 "Dive in" starts a free swim, which she can't fail. "Begin a journey" starts five legs, in the title's forest and the next four numbers, with 1 after 99999.
@@ -53,12 +58,20 @@ The rules about echoes hold in every frame of a swim, and count the whole forest
 
 - **An echo comes from a real surface in the beam.** Its ray is in its source at the echo's distance, and not at any centimeter before. It never starts inside a leaf or a fish that answers it. That it never starts inside wood or mud is only tested. Its delay is the time there and back at 50 m/s, rounded down to a millisecond.
 - **A hidden thing returns nothing.** An echo's ray passes through nothing else on its way, and no mark on the screen or the map is behind any part of the forest, seen from where she clicked. A ray that brings back no echo has met nothing within its reach. The one exception is a leaf or a fish that lies on her brow as she clicks.
-- **Each echo belongs to exactly one click.** Every echo in the water is from the latest click, and is heard once, before the next click is sent. She sends that in the first frame that she may, however the pace changes, and no ray answers twice.
-- **Marks are only made from what was heard.** Each has the click, bearing, distance and voice of an echo that has already arrived. Every echo leaves one, which stays for six seconds and no longer. The map and the count of trees also have only what has arrived, and a new swim starts with none of it.
-- **Every echo goes into its click's sound.** Each click hands the speaker one clip, mixed from all of that click's echoes and no others, and no code can send a click without that. The only other clips are for a catch, a bump, the sunrise and the title's samples.
+- **Each echo belongs to exactly one click.** Every echo in the water is from the latest click, and is heard once, before the next click is sent. She sends that in the first frame that she may, however the pace changes, unless her strength has run out. No ray answers twice.
+- **Marks are only made from what was heard.** Each has the click, bearing, distance and voice of an echo that has already arrived. Every echo leaves one, which stays for six seconds and no longer, though murk may keep it off the water. The map and the count of trees also have only what has arrived, and a new swim starts with none of it.
+- **Every echo goes into its click's sound.** Each click hands the speaker one clip, mixed from all of that click's echoes and no others, and no code can send a click without that. The only other clips are for a catch, a bump, a heartbeat, the sunrise and the title's samples.
 - **A faster pace has closer rays and a shorter reach.** At any pace, the rays fill the beam evenly.
 - **No wood grows in a channel,** within 95 cm of the points that mark it out.
 - **One step of her movement never takes her more than a centimeter into wood or mud** that's within two meters of her.
+
+These are about a journey.
+
+- **Her strength is what time, bumps and fish have made it,** in each step of her movement. It starts full, and is never below zero or above full. At zero the swim's clock stops, and she neither moves, clicks nor catches a fish. The seconds are rounded up, and her heart beats each time that they change, from 20 down to 1.
+- **Murk takes away only marks.** The list of marks for the water has just those whose echoes came from within the leg's limit, and all of them in a free swim. The rules above about echoes, their sound, the map and the trees heard hold on every leg.
+- **The whole forest is only painted once she has reached the river.**
+- **A leg counts only if it's the awaited one, in its own forest, and she has reached the river.** Then it does count, once, with its time rounded down, and earlier times stay as they were. Each forest's number is one more than the last, with 1 after 99999.
+- **What's kept changes in only two ways.** Finishing the awaited leg adds it, and the fifth leaves only the best total, which never gets worse. Beginning a journey is refused if it would lose a finished leg, unless that very journey is named as given up.
 
 **Where the proofs stop, and tests take over**
 
@@ -68,10 +81,13 @@ The rules about echoes hold in every frame of a swim, and count the whole forest
 | Each echo is passed to the mixer | Its delay in the clip, the louder and earlier ear, the voice of each kind of thing, and silence from open water | Measuring the samples |
 | The clip is handed to the speaker | The two channels, the speed of playback, mute, pausing, starting over, and one click at a time when the sound lags | test/speakers.mjs, which records the built page's Web Audio on a clock of its own |
 | The list of marks | That the canvas draws each where and when it's heard, after a turn too, in its voice's color and fading, and leaves unheard trees and fish dark | Reading pixels |
+| Strength and marks, by the table of legs | The table's numbers, the bar, that a pause stops the clock, and that the page rests or arrives when she does | The ticket's cases, a plain count of strength, and a page that's left until she rests |
+| The marks within the limit | That the canvas gives away nothing beyond it, the dashed line, and that a leg's echoes and map are the same as a free swim's | Reading pixels, and swimming each leg beside a free swim |
+| The rules for what's kept | That a journey is only named as given up after a yes, and the storage itself: reloads, two tabs, unreadable data and a browser that won't save | Swimming whole legs in the page |
 | The channels have no wood | That they lead to the river, clear of the banks | Generated forests, and a pilot who swims some |
 | One step, among the things that it's given | That she stays out of the forest's wood and mud for a whole swim | Steering at random |
 
-The controls, the frame loop, the hints, and the map's drawing and other figures are only tested too. A test reaches the map by swimming a whole forest with the keys. Nobody has yet judged the sound by ear, and no test has real speakers.
+The controls, the frame loop, the hints, and the map's drawing and other figures are only tested too. Tests reach the map by swimming whole forests with the keys, and one swims all five legs. Nobody has yet judged the sound by ear, and no test has real speakers.
 
 A proof is about calls that return. Some indexes and sums are checked at run time, such as that an echo fits in its clip, and so is that a position is within 200 meters. The proofs about handing clips to the speaker rely on Stet's experimental model of a page.
 
@@ -87,18 +103,25 @@ A proof is about calls that return. Some indexes and sums are checked at run tim
 - Sound bounces once. Leaves and fish hide what's behind them as trunks do.
 - An echo's delay and side are taken from where her head was when she clicked. An echo always starts before the next click, though it may still be ringing then.
 - If the sound falls behind the swim, a click waits up to a tenth of a second for the last one's echoes. If it's further behind than that, as when the browser is slow to turn it on, they're cut off.
+- In one step, time is taken from her strength first, and then a bump. If that leaves none, a fish at her beak isn't caught.
+- The address names the forest that she's in, on a journey too, and the title's forest is the last one that she swam.
+- A journey is kept as soon as it's begun, so the title can offer leg 1. Two journeys from the same first forest count as the same one.
+- If another tab finishes a leg while the title is asking whether to lose the journey, it asks again. A browser has no lock on its storage, so of two saves within a few milliseconds, one may be lost.
+- If the browser won't save, the tab remembers the journey until it's closed or reloaded, and tries again at the next leg.
+- Murk is explained on every try at leg 2. The title has an Unmute button while the sound is off, for its samples.
 
 ## The code
 
-It's all in site/src, apart from the script in test/.
+It's all in site/src, apart from the script in test/. saved/ records the type that the browser keeps, so run `stet accept` after changing it.
 
 | For | See |
 |-|-|
 | The proved rules | `things`, `rays`, `clicks`, `sonar` and `swim`, in that order |
+| The journey's proved rules | `leg`, `journey` and `kept` |
 | The world | `forest`, `dolphin`, `fish`, `journal` and `hints` |
 | Sound | `sound/`, where `mix` makes one stereo clip of a click and its echoes |
 | Pictures | `paint/` and `camera` |
-| State and controls | `game`, `input` and `commands` |
+| State and controls | `game`, `saves`, `input` and `commands` |
 | Views | `app`, `water`, `title`, `hud`, `stick`, `pause`, `arrival` and `map` |
 
-Of Stet's own parts it uses the look, icons, dialog, toasts, tabs, tooltips, shortcuts and extra/zoomable. The keys for swimming don't go through shortcuts, which reports presses and not which keys are held.
+Of Stet's own parts it uses the look, storage, icons, dialog, toasts, tabs, tooltips, shortcuts and extra/zoomable. The keys for swimming don't go through shortcuts, which reports presses and not which keys are held. The five times are figures like the map's others, and don't use extra/data_table, since there's nothing to sort, filter or select.
