@@ -16,8 +16,7 @@ Each forest grows from a number, which is kept in the address, so a link such as
 
 ## Questions for the owner
 
-- **Should a click's wave be drawn beyond the murk's limit?** It fades out there, since its shadows would show just where the unmarked trunks are. The other way is to leave it as in a free swim, which makes the murk easier to see through.
-- **Should a tab that has fallen behind jump to the kept journey?** It says that its leg wasn't saved, and goes on to its own next one, so no leg is skipped. It takes up the kept times when it finishes the awaited leg. If it never does, its total can't be the best.
+- **Should the arrow point to a fish that she hasn't heard?** It doesn't, since the brief says that a hidden thing returns nothing and that the screen shows only what was heard. So it passes over a nearer fish that has always been behind a trunk or outside her beam, and it points to where a fish was last heard, which may be a few meters from where it is now. The other way is to make it an exception, as the compass is.
 
 ## A journey
 
@@ -31,8 +30,9 @@ Each forest grows from a number, which is kept in the address, so a link such as
 | 4 | 120 s | 5 m |
 | 5 | 100 s | 3 m |
 
-- **Strength.** Every try starts at full strength, which drains with the swim's clock, and never while paused. A bump costs 5 s, and a fish restores 15 s, up to full. With 20 s or less, the bar warns and a heartbeat sounds.
-- **Murk.** An echo from beyond the leg's limit leaves no mark on the water. It still sounds, and counts for the map, the trees heard and the hints.
+- **Strength.** Every try starts at full strength, which drains with the swim's clock, and never while paused. A bump costs 5 s, and a fish restores 15 s, up to full. A hint says both on every try at leg 1. With 20 s or less, the bar warns and a heartbeat sounds.
+- **The arrow.** With 20 s or less, an arrow beside her points to the nearest fish that she has heard on this try and not caught, at the place where she last heard it. It gives the distance from her neck in whole meters, rounded up. With no such fish there's no arrow, and there's never one in a free swim or on a map. It changes nothing in the swim.
+- **Murk.** An echo from beyond the leg's limit leaves no mark on the water. It still sounds, and counts for the map, the trees heard, the hints and the arrow.
 - **Running out.** At zero she rests, unless she reaches the river at that moment. The map then has only her path and what she heard, and she may try again without limit.
 - **Times.** A leg's time is that of its successful try, rounded down to whole seconds. Leg 5 ends with the five times, their total and this browser's best total.
 - **Keeping it.** The browser keeps the journey, and each leg as she arrives, if it's the one that the kept journey awaits. The title offers to continue, and asks before another journey loses a finished leg. A completed journey leaves only the best total, and a free swim changes nothing that's kept. Unreadable data counts as none. If the browser won't save, the journey plays on, and the page says so.
@@ -97,6 +97,8 @@ A proof is about calls that return. Some indexes and sums are checked at run tim
 - A compass, a distance and a low rumble always tell her where the river is.
 - Only a journey outlasts a reload. A swim's path and map don't.
 - She brushes aside a leaf or a fish that lies on her brow, so that it neither answers nor hides anything.
+- A click's wave fades out at the murk's limit, since its shadows would show where the unmarked trunks are.
+- A tab that has fallen behind the kept journey says that its leg wasn't saved, and goes on to its own next one. It takes up the kept times when it finishes the awaited leg. If it never does, its total can't be the best.
 
 **Where the brief was silent**
 
