@@ -82,6 +82,7 @@ fn reset(take fresh: Swim) {
 }
 
 pub fn return_to_title() {
+  dismiss_hints()
   reset(Swim.through(@swim.forest))
   @journey = none
   @phase = :title
@@ -89,6 +90,12 @@ pub fn return_to_title() {
   // The river has to die away now, or a pause would hold it until a sample is played.
   soundtrack.hush_river()
   Speaker.turn_on()
+}
+
+// A leg's hint would be untrue in a free swim. Only its own button can end a toast early.
+fn dismiss_hints() {
+  buttons = ".toast button"
+  for i in reverse 0..Window.find(buttons, "").size { Window.click_match(buttons, i) }
 }
 
 pub fn pause() {

@@ -1,4 +1,4 @@
-import test_tabs { css, wait }
+import test_tabs { becomes_true, css, open_tab, wait }
 import ./dolphin { Steering }
 import ./player { SilentSpeaker, check_fit, check_zoom_buttons, open_phone, river, strength }
 import ./sound/mix { Clip }
@@ -73,4 +73,18 @@ test "a leg can start over but not change its forest, and a free swim after it h
   expect river(tab) == "83 m to the river" and tab.count(css(".gauge, progress")) == 0
   tab.press("escape")
   expect tab.is_visible("New forest")
+}
+
+const strength_hint = "A bump costs her 5 s of strength, and a fish restores 15 s."
+
+test "leg 1 says what a bump costs and a fish restores, and that doesn't follow her to a free swim" {
+  set_time_limit(2m)
+  tab = open_tab("/?forest=1")
+  tab.set_frame_rate(10)
+  tab.click("Begin a journey")
+  expect becomes_true(30s, () => tab.is_visible(strength_hint))
+  tab.press("escape")
+  tab.click("Back to the title")
+  tab.click("Dive in")
+  expect not tab.is_visible(strength_hint)
 }

@@ -9,6 +9,7 @@ pub const hint_ms = 7000
 pub table Hint | text: Str {
   murk         | "The water is getting murky. Beyond the dashed line, echoes still sound but leave no mark."
   look         | "Swing her head from side to side. She only hears what she points at."
+  strength     | "A bump costs her 5 s of strength, and a fish restores 15 s."
   fish         | "That chirp is a fish. Touch it with her beak to catch it."
   leaves       | "That hiss is only leaves. She can push through them, but they hide what's behind."
   bump         | "In a tight spot, click faster. She won't hear as far, but she'll hear every root."
@@ -25,13 +26,14 @@ pub fn Guide.next_hint(edit self, swim: Swim, ms: u8) -> Hint? {
   due
 }
 
-// Murk is explained afresh on every try at leg 2.
-pub fn Guide.start_swim(edit self) { @given.retain(hint => hint != :murk) }
+// Strength is explained afresh on every try at leg 1, and murk on every try at leg 2.
+pub fn Guide.start_swim(edit self) { @given.retain(hint => hint is not :strength | :murk) }
 
 fn is_useful(hint: Hint, swim: Swim) -> Bool {
   match hint {
     :murk => swim.leg == :second
     :look => true
+    :strength => swim.leg == :first
     :fish => has_just_heard(swim, :chirp)
     :leaves => has_just_heard(swim, :hiss)
     :bump => not swim.journal.bumps.is_empty()

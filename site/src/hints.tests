@@ -1,6 +1,6 @@
 import ./dolphin { Steering }
 import ./forest { Forest }
-import ./leg { Leg }
+import ./leg { Leg, bump_ms, fish_ms }
 import ./things { Thing }
 import ./vector { Vector }
 
@@ -32,5 +32,23 @@ test "murk is explained first on leg 2 alone, and what it hides still gets its h
     expect swim.sight().marks.is_empty() == (leg != :first)
   }
 
-  expect given == [(2, :murk), (2, :look), (2, :leaves), (2, :murk)]
+  expect given == [(2, :murk), (2, :look), (2, :leaves), (1, :strength), (2, :murk)]
+}
+
+test "bumps and fish are explained on every try at leg 1, and in no other swim" {
+  var guide = Guide {}, given = List<(Leg?, Int)>()
+  legs: List<Leg?> = [:first, none, :second, :third, :fourth, :fifth, :first]
+  for leg in legs {
+    var swim = Swim.through(Forest.of([], []), leg: leg)
+    guide.start_swim()
+    for _ in 0..300 {
+      _ = swim.advance(100, Steering {}, :steady)
+      if guide.next_hint(swim, 100) == :strength { given.push((leg, swim.sonar.now)) }
+    }
+  }
+
+  // The first time, it waits for the hint about her head.
+  expect given == [(some(:first), 7100), (some(:first), 100)]
+  expect Hint.strength.text.contains("costs her {bump_ms / 1000} s")
+  expect Hint.strength.text.contains("restores {fish_ms / 1000} s")
 }
