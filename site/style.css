@@ -62,8 +62,11 @@ main:has(.gauge .unsaved) .toasts {
   --toasts-inset: 9rem auto auto 1rem;
 }
 
-main:has(.gauge) dialog[open] .toasts {
-  --toasts-inset: 1rem auto auto 1rem;
+/* Where there's no room for a hint beside the pause menu, it goes up out of the way. */
+@media (width < 72rem) {
+  main:has(.gauge) dialog[open] .toasts {
+    --toasts-inset: 1rem 1rem auto auto;
+  }
 }
 
 .unsaved {

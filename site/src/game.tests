@@ -88,3 +88,23 @@ test "leg 1 says what a bump costs and a fish restores, and that doesn't follow 
   tab.click("Dive in")
   expect not tab.is_visible(strength_hint)
 }
+
+test "on a wide screen, a pause keeps the hint off the strength bar and the leg's line" {
+  set_time_limit(2m)
+  tab = open_tab("/")
+  tab.resize(1280, 800)
+  tab.store(:local, "journey", `{"journey":{"first":1,"times":[50]}}`)
+  tab.set_frame_rate(10)
+  tab.click("Continue: leg 2 of 5")
+  wait(1s)
+  tab.press("escape")
+  expect tab.has_text(css("dialog .toast"), "murky")
+  for (width, height) in [(1280, 800), (1152, 700), (1024, 768)] {
+    tab.resize(width, height)
+    check_fit(tab, ".gauge p, dialog, .toast")
+  }
+
+  // On a phone held sideways, the menu is as high as the screen.
+  tab.resize(760, 390)
+  check_fit(tab, ".gauge p, .toast")
+}

@@ -54,12 +54,12 @@ fn is_inside(inner: BoundingBox, outer: BoundingBox) -> Bool {
     and inner.y + inner.height <= outer.y + outer.height
 }
 
-// None of these parts is cut off by a phone's screen, or overlaps another.
+// None of these parts is cut off by the screen, or overlaps another.
 pub fn check_fit(tab: BrowserTab, parts: Str) {
-  boxes = tab.bounding_boxes(css(parts))
+  (screen, boxes) = (tab.bounding_box(css("main")), tab.bounding_boxes(css(parts)))
   expect not tab.overflows_horizontally(css(parts))
   for i, box in boxes {
-    expect is_inside(box, BoundingBox { x: 0.0, y: 0.0, width: 390.0, height: 760.0 })
+    expect is_inside(box, screen)
     for earlier in boxes[..i] { expect not box.overlaps(earlier) }
   }
 }
