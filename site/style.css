@@ -32,7 +32,7 @@ main {
 }
 
 /* She makes room for the title. */
-@media (width >= 40rem) {
+@media (width >= 40rem), (orientation: landscape) {
   main:has(.title) #water {
     translate: 17%;
   }

@@ -22,11 +22,33 @@ fn times(tab: BrowserTab) -> List<Int> {
   found.times.map(time => Int(time))
 }
 
-fn check_title(tab: BrowserTab) {
+const her_upright = BoundingBox { x: 165.0, y: 440.0, width: 60.0, height: 105.0 }
+
+fn check_title(tab: BrowserTab, dolphin: BoundingBox = her_upright) {
   parts = ".title :is(h1, p, button, .row > small)"
   check_fit(tab, parts)
-  dolphin = BoundingBox { x: 165.0, y: 440.0, width: 60.0, height: 105.0 }
   expect tab.bounding_boxes(css(parts)).all(box => not box.overlaps(dolphin))
+}
+
+test "on a phone held sideways, the title opens with all of it in view, and clear of her" {
+  set_time_limit(2m)
+  (width, height) = each((760, 390), (667, 331))
+  tab = open_with(`{"journey":{"first":1,"times":[50]}}`)
+  tab.resize(width, height)
+  tab.reload()
+  wait(1s)
+  expect offers(tab) == ["Continue: leg 2 of 5", "Dive in", "Begin a journey"]
+
+  // The title slides the water to the right, and her neck is drawn in the middle of that.
+  neck = (F64(width) * 0.5, F64(height) * 0.75)
+  expect tab.color_at(css("#water"), neck.0, neck.1).a == 255
+  x = tab.bounding_box(css("#water")).x + neck.0
+  check_title(tab, dolphin: BoundingBox {
+    x: x - 20.0,
+    y: neck.1 - 20.0,
+    width: 40.0,
+    height: 65.0,
+  })
 }
 
 test "a journey outlasts a visit to another forest, a free swim and a change of mind" {

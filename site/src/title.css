@@ -108,3 +108,43 @@ small {
     background: linear-gradient(#050404e0 30%, transparent 48% 72%, #050404e0 85%);
   }
 }
+
+/* On a phone held sideways they go in two columns, and leave her in view below the second. */
+@media (height < 34rem) and (orientation: landscape) {
+  .title {
+    grid-template:
+      "name voices" auto
+      "lead voices" auto
+      "starts how" 1fr / 1fr 1fr;
+    align-items: start;
+    gap: 0.5rem 1.5rem;
+    width: min(60rem, 100%);
+    padding-block: 0.75rem;
+    background: linear-gradient(90deg, #050404f0 35%, transparent 55%);
+  }
+
+  h1 {
+    grid-area: name;
+    font-size: 2rem;
+  }
+
+  .lead { grid-area: lead; }
+  .voices { grid-area: voices; }
+  .how { grid-area: how; }
+
+  .sample {
+    gap: 0.4rem;
+    padding: 0.4rem;
+    font-size: 0.9rem;
+    white-space: nowrap;
+  }
+
+  .starts {
+    grid-area: starts;
+    align-self: end;
+  }
+
+  .start {
+    padding: 0.6rem;
+  }
+}
