@@ -1,5 +1,6 @@
 // Fish mill about in the pools, and dart away when she comes close.
 import math { tau }
+import ./clicks { Echo }
 import ./dolphin { easing }
 import ./forest { pool_radius }
 import ./things { Point, Thing }
@@ -9,8 +10,18 @@ const radius = 16.0
 const shoal_size = 3
 const fright_range = 260.0
 
-// `whim` is the way that it feels like going, which turns by `curl` each second.
-pub data Fish { pool: Vector, position: Vector, velocity: Vector = Vector {}, whim: F64, curl: F64 }
+// `whim` is the way that it feels like going, which turns by `curl` each second. It moves while
+// an echo is on its way, so `at_click` has it as her latest click found it. `last_heard` is where
+// its latest echo to reach her came from.
+pub data Fish {
+  pool: Vector,
+  position: Vector,
+  velocity: Vector = Vector {},
+  whim: F64,
+  curl: F64,
+  at_click: Thing? = none,
+  last_heard: Point? = none,
+}
 
 pub fn shoal(pool: Vector) -> List<Fish> {
   List.filled_by(shoal_size, i => {
@@ -23,6 +34,11 @@ pub fn Fish.thing(self) -> Thing {
   claim result.kind == :fish and result.center == Point.nearest(@position) and result.radius == 16
 
   Thing(:fish, @position, radius)
+}
+
+// `echoes` are those of the latest click that have just arrived.
+pub fn Fish.note_echoes(edit self, echoes: [Echo]) {
+  if echoes.any(echo => echo.source == @at_click) { @last_heard = @at_click?.center }
 }
 
 // It never leaves its pool, where nothing solid grows.

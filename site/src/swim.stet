@@ -224,7 +224,10 @@ pub fn Swim.advance(edit self, ms: u8, steering: Steering, pace: Pace) -> List<E
     done += step
   }
 
-  @journal.note_echoes(@sonar.listen(u16(done)))
+  arrived = @sonar.listen(u16(done))
+  @journal.note_echoes(arrived)
+  for edit one in @fish { one.note_echoes(arrived) }
+
   if @is_spent() { return events }
   if @strength is some(left) and left.is_low() and left.seconds() != seconds {
     events.push(:heartbeat)
@@ -254,6 +257,8 @@ fn Swim.surroundings(self, brow: Point) -> List<Thing> {
 fn Swim.click(edit self, pace: Pace) -> List<Echo> {
   proved require @sonar.is_ready()
   claim @has_just_sent(pace, result)
+
+  for edit one in @fish { one.at_click = one.thing() }
 
   brow = Point.nearest(@dolphin.brow())
   things = @surroundings(brow)

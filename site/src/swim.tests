@@ -11,7 +11,12 @@ fn among(things: List<Thing>, pools: List<Vector> = []) -> Swim {
   Swim.through(Forest.of(things, pools))
 }
 
-fn play(edit swim: Swim, seconds: Int, steering: Steering, pace: Pace = :steady) -> List<Event> {
+pub fn play(
+  edit swim: Swim,
+  seconds: Int,
+  steering: Steering,
+  pace: Pace = :steady,
+) -> List<Event> {
   var events = List<Event>()
   for _ in 0..seconds * 20 { events.append(swim.advance(50, steering, pace)) }
 
@@ -230,13 +235,13 @@ test "however she blunders through a forest, she never clicks from inside wood o
   expect swim.journal.bumps.size > 3
 }
 
-fn on_leg(leg: Leg, things: List<Thing> = []) -> Swim {
+pub fn on_leg(leg: Leg, things: List<Thing> = []) -> Swim {
   Swim.through(Forest.of(things, []), leg: leg)
 }
 
-fn left_ms(swim: Swim) -> Int { swim.strength?.left_ms else panic("a free swim") }
+pub fn left_ms(swim: Swim) -> Int { swim.strength?.left_ms else panic("a free swim") }
 
-fn idle_until(edit swim: Swim, ms: Int) {
+pub fn idle_until(edit swim: Swim, ms: Int) {
   while swim.sonar.now < ms and not swim.is_spent() {
     _ = swim.advance(u8(min(ms - swim.sonar.now, 100)), Steering {}, :slow)
   }
@@ -244,11 +249,22 @@ fn idle_until(edit swim: Swim, ms: Int) {
 
 // After this, she has a trunk to run into, or a fish at her beak, in the next millisecond.
 const post = Thing(:trunk, from_start(100.0, 0.0), 50.0)
-fn rush(edit swim: Swim) { swim.dolphin.velocity = Vector { x: 270.0 } }
+pub fn rush(edit swim: Swim) { swim.dolphin.velocity = Vector { x: 270.0 } }
 
 fn feed(edit swim: Swim) {
   beak = swim.dolphin.beak()
   swim.fish.push(Fish { pool: beak, position: beak, whim: 0.0, curl: 0.0 })
+}
+
+// Its whim just balances the pull of its pool, so it holds still until she comes close.
+pub fn add_still_fish(edit swim: Swim, degrees: F64, distance: F64) {
+  whim = degrees.to_radians()
+  position = forest.start + polar(whim, distance)
+  swim.fish.push(Fish { pool: position - polar(whim, 200.0), position, whim, curl: 0.0 })
+}
+
+pub fn forget_fish(edit swim: Swim) {
+  for edit one in swim.fish { one = Fish { ..one, at_click: none, last_heard: none } }
 }
 
 fn happen_at(edit swim: Swim, ms: Int, event: Event) {
