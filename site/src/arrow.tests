@@ -1,6 +1,7 @@
 import random
 import ./dolphin { Steering }
 import ./forest { Forest }
+import ./hints { Guide }
 import ./leg { Leg }
 import ./swim { add_still_fish, forget_fish, idle_until, left_ms, on_leg, play, rush }
 import ./things { Thing }
@@ -44,12 +45,12 @@ test "left alone, she gets an arrow ahead and to her right for just her last 20 
   expect swim.sonar.now == leg.full_ms
 }
 
-test "a free swim never has an arrow, though she hears fish" {
+test "a free swim never has an arrow or the hint about strength, though she hears fish" {
   set_time_limit(120s)
-  var swim = Swim(1)
+  var swim = Swim(1), guide = Guide {}
   for _ in 0..2400 {
     _ = swim.advance(100, Steering {}, :steady)
-    expect reading(swim) is none
+    expect reading(swim) is none and guide.next_hint(swim, 100) != :strength
   }
 
   expect swim.fish.any(one => one.last_heard is not none)

@@ -86,6 +86,27 @@ progress::-moz-progress-bar { background: var(--bar); }
   70% { opacity: 0.55; }
 }
 
+/* The needle is level with her neck, and its words are above it. */
+.fish-arrow {
+  position: absolute;
+  flex-direction: column-reverse;
+  gap: 0.1rem;
+  min-width: 4.5rem;
+  translate: 0 -75%;
+  color: #7fd8ff;
+  font-size: 0.9rem;
+  font-variant-numeric: tabular-nums;
+  white-space: nowrap;
+  text-shadow: 0 0 4px var(--night);
+  pointer-events: none;
+  user-select: none;
+}
+
+.needle {
+  display: grid;
+  font-size: 1.75rem;
+}
+
 .paces {
   grid-area: 2 / 1 / auto / -1;
   place-self: end;

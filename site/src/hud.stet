@@ -1,11 +1,18 @@
 // The figures and buttons round the edge of the water.
 import icons { Icon }
+import viewport
 import widgets/tooltips { Tooltips }
+import ./arrow { Arrow }
+import ./camera { Screen }
 import ./clicks { Pace }
 import ./game
 import ./leg { Leg, Strength }
 import ./saves
 import ./stick { Stick }
+import ./vector { Vector }
+
+// The arrow keeps this many centimeters to the right of her neck, clear of her beak and her tail.
+const arrow_gap = 110.0
 
 pub view Hud() {
   live meters = game.swim.meters_to_river()
@@ -17,6 +24,7 @@ pub view Hud() {
   // A new key replaces the element, which plays its glow again.
   if @caught > 0 { <div class="glow catching" key={@caught}></div> }
   if @bumps > 0 { <div class="glow bumping" key={@bumps}></div> }
+  if Arrow.of(game.swim) is some(arrow) { <FishArrow arrow={arrow}/> }
   <div class="hud">
     <p class="caught">
       <Icon name={icons.fish_symbol}/> <b>{@caught}</b> <span class="wide-only">" caught"</span>
@@ -64,6 +72,17 @@ view Gauge(leg: Leg, strength: Strength) {
     <p class="leg">"Leg {leg.number} of {Leg.all.size} · Marks stop at {leg.mark_limit / 100} m"</p>
     <saves.Refusal/>
   </div>
+}
+
+view FishArrow(arrow: Arrow) {
+  screen = Screen(Vector { x: F64(viewport.width), y: F64(viewport.height) })
+  left = (screen.anchor.x + arrow_gap * game.camera.scale(screen)).round()
+  degrees = vector.turn_between(game.camera.heading, arrow.angle).to_degrees().round()
+
+  <p class="fish-arrow" style.left="{left}px" style.top="{screen.anchor.y}px">
+    <span class="needle" style.rotate="{degrees}deg"><Icon name={icons.arrow_up}/></span>
+    "Fish {arrow.meters} m"
+  </p>
 }
 
 view Paces() {
