@@ -11,7 +11,7 @@ const shoal_size = 3
 const fright_range = 260.0
 
 // `whim` is the way that it feels like going, which turns by `curl` each second. It moves while
-// an echo is on its way, so `at_click` has it as her latest click found it. `last_heard` is where
+// an echo is on its way, so `at_click` has where it was at her latest click. `last_heard` is where
 // its latest echo to reach her came from.
 pub data Fish {
   pool: Vector,
@@ -19,7 +19,7 @@ pub data Fish {
   velocity: Vector = Vector {},
   whim: F64,
   curl: F64,
-  at_click: Thing? = none,
+  at_click: Point? = none,
   last_heard: Point? = none,
 }
 
@@ -36,11 +36,6 @@ pub fn Fish.thing(self) -> Thing {
   Thing(:fish, @position, radius)
 }
 
-// `echoes` are those of the latest click that have just arrived.
-pub fn Fish.note_echoes(edit self, echoes: [Echo]) {
-  if echoes.any(echo => echo.source == @at_click) { @last_heard = @at_click?.center }
-}
-
 // It never leaves its pool, where nothing solid grows.
 pub fn Fish.swim(edit self, seconds: F64, hunter: Vector) {
   @whim += @curl * seconds
@@ -50,4 +45,34 @@ pub fn Fish.swim(edit self, seconds: F64, hunter: Vector) {
   @velocity += (wanted - @velocity) * easing(seconds, 5.0)
   @position =
     @pool + (@position + @velocity * seconds - @pool).limited_to(pool_radius - radius - 2.0)
+}
+
+pub fn note_click(edit fish: [Fish]) {
+  claim every i, one in fish {
+    identical(one, Fish { ..(old fish)[i], at_click: one.thing().center })
+  }
+
+  for edit one in fish { one.at_click = one.thing().center }
+}
+
+// `echoes` are those of the latest click that have just arrived.
+pub fn note_echoes(edit fish: [Fish], echoes: [Echo]) {
+  // A fish that has answered is remembered where the click found it, and nothing else changes.
+  claim every i, one in fish {
+    before = (old fish)[i]
+    has_answered = any echo in echoes {
+      echo.source.kind == :fish and echo.source.center == before.at_click
+    }
+
+    identical(one, Fish {
+      ..before,
+      last_heard: if has_answered { before.at_click } else { before.last_heard },
+    })
+  }
+
+  for edit one in fish {
+    if echoes.any(echo => echo.source.kind == :fish and echo.source.center == one.at_click) {
+      one.last_heard = one.at_click
+    }
+  }
 }

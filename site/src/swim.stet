@@ -58,6 +58,7 @@ pub fn Swim.through(take woods: Forest, leg: Leg? = none) -> Swim {
   // Nothing that she heard in an earlier swim carries over.
   claim result.sonar.marks.is_empty() and result.sonar.awaited().is_empty()
   claim result.journal.marks.is_empty() and result.journal.trees_heard.is_empty()
+  claim every one in result.fish { one.last_heard is none }
 
   Swim {
     leg,
@@ -212,6 +213,16 @@ pub fn Swim.advance(edit self, ms: u8, steering: Steering, pace: Pace) -> List<E
       or any echo in (old @sonar).awaited() { mark == Mark.of(echo) }
   }
 
+  // She only learns where a fish was from an echo that has arrived.
+  claim every one in @fish {
+    (any before in old @fish { before.last_heard == one.last_heard })
+      or any echo in (old @sonar).awaited() {
+        echo.source.kind == :fish
+          and echo.source.center == one.last_heard
+          and echo.arrives_at() <= @sonar.now
+      }
+  }
+
   claim result.count(event => event is :heartbeat) == if @has_beaten(old self) { 1 } else { 0 }
 
   seconds = @strength?.seconds()
@@ -226,14 +237,24 @@ pub fn Swim.advance(edit self, ms: u8, steering: Steering, pace: Pace) -> List<E
 
   arrived = @sonar.listen(u16(done))
   @journal.note_echoes(arrived)
-  for edit one in @fish { one.note_echoes(arrived) }
-
+  fish.note_echoes(edit @fish, arrived)
   if @is_spent() { return events }
   if @strength is some(left) and left.is_low() and left.seconds() != seconds {
     events.push(:heartbeat)
   }
 
-  if @sonar.is_ready() { events.push(:clicked(@click(pace))) }
+  if @sonar.is_ready() {
+    spec earlier = events
+    events.push(:clicked(@click(pace)))
+
+    // The click is the last event, and the only one that has echoes.
+    prove every event in earlier { event is not :clicked(_) }
+    prove events[events.size - 1] is :clicked(sent) and @has_just_sent(pace, sent)
+    prove every i, event in events {
+      if event is :clicked(_) { i == events.size - 1 }
+    }
+  }
+
   events
 }
 
@@ -257,9 +278,9 @@ fn Swim.surroundings(self, brow: Point) -> List<Thing> {
 fn Swim.click(edit self, pace: Pace) -> List<Echo> {
   proved require @sonar.is_ready()
   claim @has_just_sent(pace, result)
+  claim @sonar.clicks_sent() == old @sonar.clicks_sent() + 1
 
-  for edit one in @fish { one.at_click = one.thing() }
-
+  fish.note_click(edit @fish)
   brow = Point.nearest(@dolphin.brow())
   things = @surroundings(brow)
   echoes = @sonar.send(pace, brow, to_tenths(@dolphin.facing()), things)
