@@ -69,6 +69,7 @@ These are about a journey.
 
 - **Her strength is what time, bumps and fish have made it,** in each step of her movement. It starts full, and is never below zero or above full. At zero the swim's clock stops, and she neither moves, clicks nor catches a fish. The seconds are rounded up, and her heart beats each time that they change, from 20 down to 1.
 - **Murk takes away only marks.** The list of marks for the water has just those whose echoes came from within the leg's limit, and all of them in a free swim. The rules above about echoes, their sound, the map and the trees heard hold on every leg.
+- **There's an arrow just when she's on a journey, has 20 s or less, and remembers a fish that's still in the water.** It takes the nearest of the places that she remembers. A new swim remembers none, and she only learns one from a fish's echo that has arrived.
 - **The whole forest is only painted once she has reached the river.**
 - **A leg counts only if it's the awaited one, in its own forest, and she has reached the river.** Then it does count, once, with its time rounded down, and earlier times stay as they were. Each forest's number is one more than the last, with 1 after 99999.
 - **What's kept changes in only two ways.** Finishing the awaited leg adds it, and the fifth leaves only the best total, which never gets worse. Beginning a journey is refused if it would lose a finished leg, unless that very journey is named as given up.
@@ -83,6 +84,7 @@ These are about a journey.
 | The list of marks | That the canvas draws each where and when it's heard, after a turn too, in its voice's color and fading, and leaves unheard trees and fish dark | Reading pixels |
 | Strength and marks, by the table of legs | The table's numbers, the bar, that a pause stops the clock, and that the page rests or arrives when she does | The ticket's cases, a plain count of strength, and a page that's left until she rests |
 | The marks within the limit | That the canvas gives away nothing beyond it, the dashed line, and that a leg's echoes and map are the same as a free swim's | Reading pixels, and swimming each leg beside a free swim |
+| The place that the arrow takes | That each place is remembered for the right fish, the angle and the meters, where and when the page draws them, and that the arrow changes nothing in the swim | The ticket's cases, hidden and caught fish, reading the page back, and swimming beside a twin who forgets every fish |
 | The rules for what's kept | That a journey is only named as given up after a yes, and the storage itself: reloads, two tabs, unreadable data and a browser that won't save | Swimming whole legs in the page |
 | The channels have no wood | That they lead to the river, clear of the banks | Generated forests, and a pilot who swims some |
 | One step, among the things that it's given | That she stays out of the forest's wood and mud for a whole swim | Steering at random |
@@ -110,6 +112,8 @@ A proof is about calls that return. Some indexes and sums are checked at run tim
 - A journey is kept as soon as it's begun, so the title can offer leg 1. Two journeys from the same first forest count as the same one.
 - If another tab finishes a leg while the title is asking whether to lose the journey, it asks again. A browser has no lock on its storage, so of two saves within a few milliseconds, one may be lost.
 - If the browser won't save, the tab remembers the journey until it's closed or reloaded, and tries again at the next leg.
+- She remembers a fish until she catches it or the try ends, though its mark fades and it may have moved within its pool. The arrow stays at her right and turns there, with the view as the compass does.
+- Going back to the title dismisses a hint. In a pause, a hint moves to the top right unless there's room for it beside the menu.
 - Murk is explained on every try at leg 2. The title has an Unmute button while the sound is off, for its samples.
 
 ## The code
@@ -119,11 +123,11 @@ It's all in site/src, apart from the script in test/. saved/ records the type th
 | For | See |
 |-|-|
 | The proved rules | `things`, `rays`, `clicks`, `sonar` and `swim`, in that order |
-| The journey's proved rules | `leg`, `journey` and `kept` |
+| The journey's proved rules | `leg`, `arrow`, `journey` and `kept` |
 | The world | `forest`, `dolphin`, `fish`, `journal` and `hints` |
 | Sound | `sound/`, where `mix` makes one stereo clip of a click and its echoes |
 | Pictures | `paint/` and `camera` |
 | State and controls | `game`, `saves`, `input` and `commands` |
 | Views | `app`, `water`, `title`, `hud`, `stick`, `pause`, `arrival` and `map` |
 
-Of Stet's own parts it uses the look, storage, icons, dialog, toasts, tabs, tooltips, shortcuts and extra/zoomable. The keys for swimming don't go through shortcuts, which reports presses and not which keys are held. The five times are figures like the map's others, and don't use extra/data_table, since there's nothing to sort, filter or select.
+Of Stet's own parts it uses the look, storage, viewport, icons, dialog, toasts, tabs, tooltips, shortcuts and extra/zoomable. The keys for swimming don't go through shortcuts, which reports presses and not which keys are held. The five times are figures like the map's others, and don't use extra/data_table, since there's nothing to sort, filter or select.
