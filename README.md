@@ -54,44 +54,47 @@ Everything in the water is a disc on a flat plane, and a click is a fan of thin 
 
 **Proved**
 
-The rules about echoes hold in every frame of a swim, and count the whole forest and every fish. Here an echo is heard when it reaches her, by the swim's clock. When it reaches the speakers is only tested.
+The proofs are about what the game works out. That the screen shows it, the speakers play it and the browser stores it is only tested, as the table below says.
 
-- **An echo comes from a real surface in the beam.** Its ray is in its source at the echo's distance, and not at any centimeter before. It never starts inside a leaf or a fish that answers it. That it never starts inside wood or mud is only tested. Its delay is the time there and back at 50 m/s, rounded down to a millisecond.
-- **A hidden thing returns nothing.** An echo's ray passes through nothing else on its way, and no mark on the screen or the map is behind any part of the forest, seen from where she clicked. A ray that brings back no echo has met nothing within its reach. The one exception is a leaf or a fish that lies on her brow as she clicks.
-- **Each echo belongs to exactly one click.** Every echo in the water is from the latest click, and is heard once, before the next click is sent. She sends that in the first frame that she may, however the pace changes, unless her strength has run out. No ray answers twice.
-- **Marks are only made from what was heard.** Each has the click, bearing, distance and voice of an echo that has already arrived. Every echo leaves one, which stays for six seconds and no longer, though murk may keep it off the water. The map and the count of trees also have only what has arrived, and a new swim starts with none of it.
-- **Every echo goes into its click's sound.** Each click hands the speaker one clip, mixed from all of that click's echoes and no others, and no code can send a click without that. The only other clips are for a catch, a bump, a heartbeat, the sunrise and the title's samples.
+These hold in every frame of every swim. An echo counts as heard when it reaches her, by the swim's clock.
+
+- **An echo comes from a real surface in the beam.** Its distance is where its ray first touches that thing. Its delay is the time there and back at 50 m/s, rounded down to a millisecond. That she never clicks from inside wood or mud is only tested.
+- **A hidden thing returns nothing.** No echo passes through anything, and no mark is behind any part of the forest, seen from where she clicked. A silent ray has met nothing within its reach. The one exception is a leaf or a fish that lies on her brow as she clicks, which neither answers nor hides anything.
+- **Each echo belongs to exactly one click.** It's heard once, before the next click, and no ray answers twice. She clicks again as soon as the last click's time is up, unless her strength has run out.
+- **Marks are only made from what was heard.** Each has the direction, distance and voice of an echo that has arrived. Every echo leaves one for six seconds, though murk may hide it. The map of what she heard and the count of trees heard also go only by echoes that have arrived. A new swim starts with none of these.
+- **Every echo goes into its click's sound.** Each click is sent to the speaker once, mixed with all of its own echoes and no others. Apart from the river's rumble, the only other sounds are a catch, a bump, a heartbeat, the sunrise and the title's samples. When the last two play isn't proved.
 - **A faster pace has closer rays and a shorter reach.** At any pace, the rays fill the beam evenly.
-- **No wood grows in a channel,** within 95 cm of the points that mark it out.
-- **One step of her movement never takes her more than a centimeter into wood or mud** that's within two meters of her.
+- **No wood grows in the channels that are left for her to swim through.** It keeps 95 cm from the points that mark them out.
+- **No single move takes her head and shoulders more than a centimeter into nearby wood or mud.** They count as a circle a meter across, and nearby means within two meters. The tip of her beak and her tail are outside that circle, and can pass through wood.
+- **The sunrise picture of the whole forest is only painted once she has reached the river.**
 
 These are about a journey.
 
-- **Her strength is what time, bumps and fish have made it,** in each step of her movement. It starts full, and is never below zero or above full. At zero the swim's clock stops, and she neither moves, clicks nor catches a fish. The seconds are rounded up, and her heart beats each time that they change, from 20 down to 1.
-- **Murk takes away only marks.** The list of marks for the water has just those whose echoes came from within the leg's limit, and all of them in a free swim. The rules above about echoes, their sound, the map and the trees heard hold on every leg.
-- **There's an arrow just when she's on a journey, has 20 s or less, and remembers a fish that's still in the water.** It takes the nearest of the places that she remembers. A new swim remembers none, and she only learns one from a fish's echo that has arrived.
-- **The whole forest is only painted once she has reached the river.**
-- **A leg counts only if it's the awaited one, in its own forest, and she has reached the river.** Then it does count, once, with its time rounded down, and earlier times stay as they were. Each forest's number is one more than the last, with 1 after 99999.
-- **What's kept changes in only two ways.** Finishing the awaited leg adds it, and the fifth leaves only the best total, which never gets worse. Beginning a journey is refused if it would lose a finished leg, unless that very journey is named as given up.
+- **Her strength drains with the clock, a bump costs 5 s, and a fish restores 15 s.** It starts full, and stays between zero and full. At zero the clock stops, and she can't move, click or catch a fish. The seconds are rounded up, and her heart beats each time that they change, from 20 down to 1. What counts as a bump or a catch is only tested, and so is that a caught fish leaves the water.
+- **Murk hides just the marks from beyond the leg's limit,** and none in a free swim.
+- **There's an arrow just when she's on a journey, has 20 s or less, and remembers a fish.** It takes the nearest place that she remembers. Every such place comes from a fish's echo that reached her in this swim. It's only tested that she does remember each fish that she hears, at its latest place, and forgets it once it's caught.
+- **A leg counts just when she reaches the river on the journey's next leg, in that leg's forest.** It counts once, with its time rounded down, and earlier times stay as they were. Each forest's number is one more than the last, with 1 after 99999.
+- **Finishing a leg adds it to the kept journey.** After the fifth, only the best total is left, and no later journey makes that worse.
+- **A new journey can't replace one that has a finished leg, unless that one is given up.** It's only tested that the player is asked first, and that the page saves nothing but what these last two rules allow.
 
 **Where the proofs stop, and tests take over**
 
 | Proved up to | Only tested | By |
 |-|-|-|
 | A click's place and angle, and its rays in whole numbers | The sines and cosines that find her brow, aim each ray and place each mark, and the rounding to centimeters | A model in plain trigonometry, which agrees to 5 cm all the way through two forests |
-| Each echo is passed to the mixer | Its delay in the clip, the louder and earlier ear, the voice of each kind of thing, and silence from open water | Measuring the samples |
+| Each echo is passed to the mixer, which makes one clip of sound for a click | Its delay in the clip, the louder and earlier ear, the voice of each kind of thing, and silence from open water | Measuring the samples |
 | The clip is handed to the speaker | The two channels, the speed of playback, mute, pausing, starting over, and one click at a time when the sound lags | test/speakers.mjs, which records the built page's Web Audio on a clock of its own |
 | The list of marks | That the canvas draws each where and when it's heard, after a turn too, in its voice's color and fading, and leaves unheard trees and fish dark | Reading pixels |
 | Strength and marks, by the table of legs | The table's numbers, the bar, that a pause stops the clock, and that the page rests or arrives when she does | The ticket's cases, a plain count of strength, and a page that's left until she rests |
 | The marks within the limit | That the canvas gives away nothing beyond it, the dashed line, and that a leg's echoes and map are the same as a free swim's | Reading pixels, and swimming each leg beside a free swim |
-| The place that the arrow takes | That each place is remembered for the right fish, the angle and the meters, where and when the page draws them, and that the arrow changes nothing in the swim | The ticket's cases, hidden and caught fish, reading the page back, and swimming beside a twin who forgets every fish |
-| The rules for what's kept | That a journey is only named as given up after a yes, and the storage itself: reloads, two tabs, unreadable data and a browser that won't save | Swimming whole legs in the page |
+| The place that the arrow takes | The angle and the meters, where and when the page draws them, and that the arrow changes nothing in the swim | The ticket's cases, hidden and caught fish, reading the page back, and swimming beside a twin who forgets every fish |
+| The rules for what's kept | The storage itself: reloads, two tabs, unreadable data and a browser that won't save | Swimming whole legs in the page |
 | The channels have no wood | That they lead to the river, clear of the banks | Generated forests, and a pilot who swims some |
-| One step, among the things that it's given | That she stays out of the forest's wood and mud for a whole swim | Steering at random |
+| A single move | That her head and shoulders stay out of the forest's wood and mud for a whole swim | Steering at random |
 
 The controls, the frame loop, the hints, and the map's drawing and other figures are only tested too. Tests reach the map by swimming whole forests with the keys, and one swims all five legs. Nobody has yet judged the sound by ear, and no test has real speakers.
 
-A proof is about calls that return. Some indexes and sums are checked at run time, such as that an echo fits in its clip, and so is that a position is within 200 meters. The proofs about handing clips to the speaker rely on Stet's experimental model of a page.
+The proofs don't rule out the page stopping with an error. A few things are checked as it runs instead, such as that an echo fits in its click's sound, and that a position is within 200 meters. The proofs about sending sounds to the speaker rely on Stet's experimental model of a page.
 
 **Settled by the owner**
 
