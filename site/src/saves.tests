@@ -174,3 +174,51 @@ test "if the browser won't save, the journey plays on and the page says so" {
   expect tab.is_visible(refusal) and offers(tab)[0] == "Continue: leg 2 of 5"
   check_title(tab)
 }
+
+// This tab's journey from forest 1 is refused. Then the storage is freed, and a second tab begins
+// one from forest 9.
+fn refuse_one_tab_and_begin_in_another() -> (BrowserTab, BrowserTab) {
+  first = open_phone("/?forest=1")
+  first.set_storage_full(true)
+  first.click("Begin a journey")
+  expect first.is_visible(refusal)
+  first.press("escape")
+  first.click("Back to the title")
+  first.set_storage_full(false)
+  first.hide()
+  second = open_phone("/?forest=9")
+  second.click("Begin a journey")
+  (first, second)
+}
+
+test "a tab that was refused saves again, though another has begun a journey since" {
+  set_time_limit(10m)
+  (tab, other) = refuse_one_tab_and_begin_in_another()
+  other.close()
+  tab.show()
+  wait(500ms)
+  tab.click("Begin a journey")
+  expect not tab.is_visible(refusal)
+  _ = swim_leg(tab, :first, 1)
+  tab.click("Next forest")
+  _ = swim_leg(tab, :second, 2)
+  expect not tab.is_visible(refusal) and not tab.is_visible(passed_over)
+  tab.reload()
+  tab.click("Continue: leg 3 of 5")
+  expect tab.address() == "/?forest=3"
+}
+
+test "a tab that was refused asks before it loses a leg that another has finished since" {
+  set_time_limit(10m)
+  (tab, other) = refuse_one_tab_and_begin_in_another()
+  _ = swim_leg(other, :first, 9)
+  other.close()
+  tab.show()
+  tab.click("Begin a journey")
+  expect tab.is_visible("Begin another journey?")
+  tab.click("Keep it")
+  expect not tab.is_visible(refusal)
+  tab.reload()
+  tab.click("Continue: leg 2 of 5")
+  expect tab.address() == "/?forest=10"
+}
