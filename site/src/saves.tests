@@ -222,3 +222,73 @@ test "a tab that was refused asks before it loses a leg that another has finishe
   tab.click("Continue: leg 2 of 5")
   expect tab.address() == "/?forest=10"
 }
+
+test "whatever was refused or saved elsewhere, a begun journey asks about kept legs and is saved" {
+  set_time_limit(5m)
+  tab = open_tab("/?forest=7")
+  tab.set_frame_rate(1)
+
+  // What another tab leaves, whether that has a finished leg, and its best total.
+  others: List<(Text?, Bool, Size?)> = [
+    (`{"journey":{"first":9,"times":[]}}`, false, none),
+    (`{"journey":{"first":9,"times":[50]},"best":358}`, true, 358),
+    (`{"journey":{"first":7,"times":[50,60]}}`, true, none),
+    (`{"best":300}`, false, 300),
+    ("nonsense", false, none),
+  ]
+  (text, has_leg, total) = others[each(0..5)]
+  tab.set_storage_full(true)
+  tab.click("Begin a journey")
+  tab.press("escape")
+  tab.click("Back to the title")
+  tab.set_storage_full(false)
+  tab.store(:local, "journey", text, is_heard: each(true, false))
+
+  // It may be refused once more, now that there's another tab's journey to lose.
+  if each(false, true) {
+    tab.set_storage_full(true)
+    tab.click("Begin a journey")
+    expect tab.is_visible("Begin another journey?") == has_leg
+    if has_leg {
+      tab.click("Keep it")
+    } else {
+      tab.press("escape")
+      tab.click("Back to the title")
+    }
+
+    tab.set_storage_full(false)
+  }
+
+  tab.click("Begin a journey")
+  expect tab.is_visible("Begin another journey?") == has_leg
+  if has_leg {
+    expect tab.stored(:local, "journey") == text
+    tab.click("Begin again")
+  }
+
+  expect kept(tab)?.journey == Journey(7) and kept(tab)?.best == total
+  expect strength(tab) == "180 s" and not tab.is_visible(refusal)
+}
+
+test "whatever was refused or saved elsewhere, a leg is saved unless that would lose a kept one" {
+  set_time_limit(10m)
+  has_leg = each(false, true)
+  tab = open_phone("/?forest=42")
+  tab.set_storage_full(true)
+  tab.click("Begin a journey")
+  tab.set_storage_full(false)
+  other = if has_leg {
+    `{"journey":{"first":9,"times":[50]}}`
+  } else {
+    `{"journey":{"first":9,"times":[]}}`
+  }
+
+  tab.store(:local, "journey", other)
+  seconds = swim_leg(tab, :first, 42).sonar.now / 1000
+  expect tab.is_visible(passed_over) == has_leg and not tab.is_visible(refusal)
+  if has_leg {
+    expect tab.stored(:local, "journey") == other
+  } else {
+    expect kept(tab)?.journey?.first == 42 and times(tab) == [seconds]
+  }
+}
