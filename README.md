@@ -75,7 +75,8 @@ These are about a journey.
 - **There's an arrow just when she's on a journey, has 20 s or less, and remembers a fish.** It takes the nearest place that she remembers. Every such place comes from a fish's echo that reached her in this swim. It's only tested that she does remember each fish that she hears, at its latest place, and forgets it once it's caught.
 - **A leg counts just when she reaches the river on the journey's next leg, in that leg's forest.** It counts once, with its time rounded down, and earlier times stay as they were. Each forest's number is one more than the last, with 1 after 99999.
 - **Finishing a leg adds it to the kept journey.** After the fifth, only the best total is left, and no later journey makes that worse.
-- **A new journey can't replace one that has a finished leg, unless that one is given up.** It's only tested that the player is asked first, and that the page saves nothing but what these last two rules allow.
+- **Trying a refused save again loses no leg that another tab has saved since,** and leaves the lower best total. The refused legs are put back too, unless another journey with a finished leg is kept, or theirs may have been completed. That the page does try again is only tested.
+- **A new journey can't replace one that has a finished leg, unless that one is given up.** It's only tested that the player is asked first, and that the page saves nothing but what these last three rules allow.
 
 **Where the proofs stop, and tests take over**
 
@@ -88,7 +89,7 @@ These are about a journey.
 | Strength and marks, by the table of legs | The table's numbers, the bar, that a pause stops the clock, and that the page rests or arrives when she does | The ticket's cases, a plain count of strength, and a page that's left until she rests |
 | The marks within the limit | That the canvas gives away nothing beyond it, the dashed line, and that a leg's echoes and map are the same as a free swim's | Reading pixels, and swimming each leg beside a free swim |
 | The place that the arrow takes | The angle and the meters, where and when the page draws them, and that the arrow changes nothing in the swim | The ticket's cases, hidden and caught fish, reading the page back, and swimming beside a twin who forgets every fish |
-| The rules for what's kept | The storage itself: reloads, two tabs, unreadable data and a browser that won't save | Swimming whole legs in the page |
+| The rules for what's kept | The storage itself: reloads, two tabs, unreadable data, a browser that won't save, and another tab's save after a refusal | Swimming whole legs in the page |
 | The channels have no wood | That they lead to the river, clear of the banks | Generated forests, and a pilot who swims some |
 | A single move | That her head and shoulders stay out of the forest's wood and mud for a whole swim | Steering at random |
 
@@ -114,7 +115,7 @@ The proofs don't rule out the page stopping with an error. A few things are chec
 - The address names the forest that she's in, on a journey too, and the title's forest is the last one that she swam.
 - A journey is kept as soon as it's begun, so the title can offer leg 1. Two journeys from the same first forest count as the same one.
 - If another tab finishes a leg while the title is asking whether to lose the journey, it asks again. A browser has no lock on its storage, so of two saves within a few milliseconds, one may be lost.
-- If the browser won't save, the tab remembers the journey until it's closed or reloaded, and tries again at the next leg.
+- If the browser won't save, the tab remembers the journey until it's closed or reloaded, and tries again at the next leg or the next journey. If another tab has saved since, its finished legs stay. This tab's later legs are added to the same journey, and replace another that has no finished leg. They're dropped for another that has one, or if their own journey has been completed.
 - She remembers a fish until she catches it or the try ends, though its mark fades and it may have moved within its pool. The arrow stays at her right and turns there, with the view as the compass does.
 - Going back to the title dismisses a hint. In a pause, a hint moves to the top right unless there's room for it beside the menu.
 - Murk is explained on every try at leg 2. The title has an Unmute button while the sound is off, for its samples.

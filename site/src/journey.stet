@@ -58,3 +58,13 @@ pub fn Journey.finish_leg(edit self, swim: Swim) -> Bool {
   @times.push(u32(swim.sonar.now / 1000))
   true
 }
+
+// Adds the times that another copy of this journey has for later legs.
+pub fn Journey.catch_up(edit self, other: Journey) {
+  claim @first == old @first and @times.size == max(old @times.size, other.times.size)
+  claim every leg in 0..@times.size {
+    @times[leg] == if leg < old @times.size { (old @times)[leg] } else { other.times[leg] }
+  }
+
+  if other.times.size > @times.size { @times.extend(other.times[@times.size..]) }
+}

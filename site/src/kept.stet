@@ -66,3 +66,60 @@ pub fn Kept.finish_leg(edit self, swim: Swim) -> Journey? {
 
   journey
 }
+
+// A save that the browser refused: what it held then, and what this tab wanted it to hold.
+pub data Refused { held: Kept, wanted: Kept }
+
+// Makes a refused save again, over whatever other tabs have saved since.
+pub fn Kept.retry(edit self, refused: Refused) {
+  spec is_untouched = (old @journey) == refused.held.journey
+  claim if is_untouched { @journey == refused.wanted.journey }
+
+  // No leg that another tab has saved is lost or changed.
+  claim if not is_untouched and (old @journey) is some(theirs) {
+    every leg, time in theirs.times {
+      @journey is some(after) and after.first == theirs.first and after.times.get(leg) == time
+    }
+  }
+
+  // This tab's legs are saved too, unless the kept journey is another one with a finished leg, or
+  // this one may have been completed.
+  claim if refused.wanted.journey is some(ours) {
+    spec is_taken =
+      (old @journey) is some(theirs) and theirs.first != ours.first and theirs.times.size > 0
+    spec is_over = (old @journey) is none
+      and (old @best) is not none
+      and refused.held.journey?.first == ours.first
+    is_taken
+      or is_over
+      or (@journey is some(after)
+        and after.first == ours.first
+        and after.times.size >= ours.times.size)
+  }
+
+  claim if refused.wanted.best is some(total) {
+    @best == min(total, (old @best) else total)
+  } else {
+    @best == old @best
+  }
+
+  had_best = @best is not none
+  if refused.wanted.best is some(total) { @best = min(total, @best else total) }
+  if @journey == refused.held.journey {
+    @journey = refused.wanted.journey
+    return
+  }
+
+  ours = refused.wanted.journey else return
+  if edit @journey is some(theirs) {
+    if theirs.first == ours.first {
+      theirs.catch_up(ours)
+    } else if theirs.times.is_empty() {
+      theirs = ours
+    }
+  } else {
+    // A journey that's completed leaves a best total, and storage that's cleared leaves nothing.
+    is_completed = had_best and refused.held.journey?.first == ours.first
+    if not is_completed { @journey = ours }
+  }
+}

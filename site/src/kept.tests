@@ -59,3 +59,32 @@ test "data that no journey could have left is unreadable" {
   )
   expect json.try_decode<Kept>(text) is none
 }
+
+fn decoded(text: Str) -> Kept { json.try_decode<Kept>(text) else panic("unreadable: {text}") }
+
+test "a refused leg is saved later, unless its journey has been replaced or completed" {
+  refused = Refused {
+    held: decoded(`{"journey":{"first":42,"times":[50]}}`),
+    wanted: decoded(`{"journey":{"first":42,"times":[50,60,70]}}`),
+  }
+
+  ours = `{"journey":{"first":42,"times":[50,60,70]}}`
+  (held_now, expected) = each(
+    (`{"journey":{"first":42,"times":[50]}}`, ours),
+    (`{"journey":{"first":9,"times":[]}}`, ours),
+    (`{}`, ours),
+    (`{"journey":{"first":42,"times":[50,61]}}`, `{"journey":{"first":42,"times":[50,61,70]}}`),
+    (`{"journey":{"first":42,"times":[1,2,3,4]}}`, `{"journey":{"first":42,"times":[1,2,3,4]}}`),
+    (`{"journey":{"first":9,"times":[40]}}`, `{"journey":{"first":9,"times":[40]}}`),
+    (`{"best":300}`, `{"best":300}`),
+  )
+  var kept = decoded(held_now)
+  kept.retry(refused)
+  expect kept == decoded(expected)
+}
+
+test "a refused best total is saved later, beside another tab's journey" {
+  var kept = decoded(`{"journey":{"first":9,"times":[40]},"best":400}`)
+  kept.retry(Refused { held: Kept { best: 400 }, wanted: Kept { best: 358 } })
+  expect kept == decoded(`{"journey":{"first":9,"times":[40]},"best":358}`)
+}
