@@ -1,7 +1,8 @@
 import test_tabs { BrowserTab, css, open_blank_tab, wait }
-import ./player { river }
+import ./player { SilentSpeaker, open_phone, river, strength, swim_leg, tap_with_other_thumb }
+import ./sound/speaker { Speaker }
 
-with test_tabs
+with test_tabs, Speaker = SilentSpeaker {}
 
 fn dive_on_a_phone() -> BrowserTab {
   tab = open_blank_tab()
@@ -38,12 +39,6 @@ test "as she turns right, the compass swings left" {
   expect (tab.attribute(css(".compass"), "style") else "").contains("-54deg")
 }
 
-// A browser doesn't make a click of a tap while another finger is down.
-fn tap_with_other_thumb(tab: BrowserTab, label: Str) {
-  tab.finger_down(label, 15.0, 15.0, finger: 2)
-  tab.finger_up(finger: 2)
-}
-
 test "the other thumb can change her pace while the stick is held" {
   tab = dive_on_a_phone()
   tab.finger_down(css(".stick"), 66.0, 10.0)
@@ -77,4 +72,41 @@ test "a tap on any button does what one click does, wherever the other thumb is"
   }
 
   expect screens_after(tab, label => tap_with_other_thumb(tab, label)) == clicked
+}
+
+test "with a thumb on the stick, each button of the pause menu answers one tap" {
+  set_time_limit(2m)
+  label = each("Swim on", "Start over", "New forest", "Back to the title")
+  tab = dive_on_a_phone()
+  tab.finger_down(css(".stick"), 66.0, 10.0)
+  wait(1s)
+  tap_with_other_thumb(tab, "Pause")
+  tap_with_other_thumb(tab, label)
+  expect not tab.is_visible("Coming up for air")
+  expect (tab.address() == "/?forest=1") == (label != "New forest")
+  if label == "Back to the title" { tap_with_other_thumb(tab, "Dive in") }
+  expect (river(tab) == "82 m to the river") == (label == "Swim on")
+  clicks = Speaker.play.calls.size
+  wait(1s)
+  expect Speaker.play.calls.size == clicks + 2
+}
+
+test "after a leg that ends with a thumb on the stick, the next forest takes one tap" {
+  set_time_limit(5m)
+  tab = open_phone("/?forest=1")
+  tab.tap("Begin a journey")
+  tab.finger_down(css(".stick"), 66.0, 66.0)
+  _ = swim_leg(tab, :first, 1)
+  wait(2s)
+  tap_with_other_thumb(tab, "Next forest")
+  expect tab.address() == "/?forest=2" and strength(tab) == "160 s"
+}
+
+test "a second finger that brushes the stick doesn't stop her" {
+  tab = dive_on_a_phone()
+  tab.finger_down(css(".stick"), 66.0, 10.0)
+  tab.finger_down(css(".stick"), 66.0, 110.0, finger: 2)
+  tab.finger_up(finger: 2)
+  wait(1s)
+  expect river(tab) == "82 m to the river"
 }
