@@ -39,6 +39,8 @@ Each forest grows from a number, which is kept in the address, so a link such as
 
 The pause menu and every end screen lead back to the title. M and 1 to 4 work in the pause menu too.
 
+Every button answers one tap, wherever another finger is. A finger that slides more than 15 pixels presses nothing, except on the swim's own buttons. Of two fingers on the stick, the first steers until it lifts.
+
 ## Running it
 
     stet run --watch    # serves it, and prints its address
@@ -131,7 +133,7 @@ It's all in site/src, apart from the script in test/. saved/ records the type th
 | The world | `forest`, `dolphin`, `fish`, `journal` and `hints` |
 | Sound | `sound/`, where `mix` makes one stereo clip of a click and its echoes |
 | Pictures | `paint/` and `camera` |
-| State and controls | `game`, `saves`, `input` and `commands` |
+| State and controls | `game`, `saves`, `input`, `presses` and `commands` |
 | Views | `app`, `water`, `title`, `hud`, `stick`, `pause`, `arrival` and `map` |
 
 Of Stet's own parts it uses the look, storage, viewport, icons, dialog, toasts, tabs, tooltips, shortcuts and extra/zoomable. The keys for swimming don't go through shortcuts, which reports presses and not which keys are held. The five times are figures like the map's others, and don't use extra/data_table, since there's nothing to sort, filter or select.

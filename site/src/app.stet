@@ -1,4 +1,5 @@
 // Swim a river dolphin through a flooded forest, by ear.
+import browser
 import widgets/dialog { ConfirmDialog }
 import widgets/toasts { ToastList }
 import ./arrival { Arrival, Rest }
@@ -7,6 +8,7 @@ import ./game
 import ./hud { Hud }
 import ./input
 import ./pause { PauseMenu }
+import ./presses
 import ./saves
 import ./sonar
 import ./sound/soundtrack
@@ -32,7 +34,12 @@ claim never uses Storage.set except [saves.begin, saves.finish_leg]
 claim never uses saves.begin except [game.begin_journey]
 
 view Page() {
-  <main class="dark" on.keydown={press(event)} on.keyup={input.release(event)}>
+  <main
+    class="dark"
+    on.keydown={press(event)}
+    on.keyup={input.release(event)}
+    on.mount={presses.click_on_taps(element)}
+  >
     <Water/>
     match game.phase {
       :title => <Title/>

@@ -9,8 +9,10 @@
   user-select: none;
 }
 
+/* A finger that slides here mustn't begin to scroll or zoom the page. */
 button {
   pointer-events: auto;
+  touch-action: none;
 }
 
 p {

@@ -34,24 +34,24 @@ pub view Hud() {
       <b>"{@meters} m"</b> " to the river"
     </p>
     <div class="buttons">
-      <Button
+      <button
         class="ghost icon"
         aria-label={@sound_label}
         data-tip={@sound_label}
         data-tip-keys="M"
-        on.press={game.toggle_sound()}
+        on.click={game.toggle_sound()}
       >
         <Icon name={if game.is_muted { icons.volume_x } else { icons.volume_2 }}/>
-      </Button>
-      <Button
+      </button>
+      <button
         class="ghost icon"
         aria-label="Pause"
         data-tip="Pause"
         data-tip-keys="Esc"
-        on.press={game.pause()}
+        on.click={game.pause()}
       >
         <Icon name={icons.pause}/>
-      </Button>
+      </button>
     </div>
     if game.swim.leg is some(leg) and game.swim.strength is some(strength) {
       <Gauge leg={leg} strength={strength}/>
@@ -89,22 +89,16 @@ view Paces() {
   <div class="paces" role="group" aria-label="How fast she clicks, and how far she hears">
     <span class="wide-only">"Click rate and reach"</span>
     for pace in Pace.all {
-      <Button
+      <button
         class="plain"
         aria-label={pace.label}
         aria-pressed={pace == game.pace}
-        on.press={game.choose_pace(pace)}
+        on.click={game.choose_pace(pace)}
       >
         <kbd class="for-keys">{Int(pace) + 1}</kbd>
         <b>{pace.label}</b>
         <small>"{pace.reach / 100} m"</small>
-      </Button>
+      </button>
     }
   </div>
-}
-
-// A browser makes no click of a tap while the other thumb is down. So this takes the end of every
-// touch as a press, and prevents the click that might follow.
-view Button(on.press, children: view(), ...button) {
-  <button ... on.click={on.press()} on.touchend.prevent={on.press()}>children()</button>
 }

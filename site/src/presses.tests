@@ -9,8 +9,12 @@ const places = [(86.0, 674.0), (195.0, 60.0), (313.0, 724.0)]
 
 // A thumb is seldom still, and a browser takes one that moves for the start of a scroll.
 fn rest_a_finger(tab: BrowserTab, place: (F64, F64), slides: Bool) {
-  tab.finger_down(css("main"), place.0, place.1)
-  if slides { tab.finger_move(css("main"), place.0, place.1 - 30.0) }
+  front = css(if tab.is_visible(css("dialog")) { "dialog" } else { "main" })
+  box = tab.bounding_box(front)
+  tab.finger_down(front, place.0 - box.x, place.1 - box.y)
+  if slides {
+    tab.finger_move(front, place.0 - box.x, place.1 - box.y - 30.0)
+  }
 }
 
 test "wherever another finger is, one tap starts, pauses, resumes or leaves a swim" {
@@ -65,6 +69,38 @@ test "wherever another finger comes or goes, the stick swims her" {
   if not lifts { tab.finger_up() }
   wait(3s)
   expect river(tab) == "81 m to the river"
+}
+
+test "a finger that's left over from the title or the pause menu doesn't stop the stick" {
+  set_time_limit(3m)
+  (is_paused, place) = (each(true, false), each((86.0, 674.0), (195.0, 380.0)))
+  tab = open_phone("/?forest=1")
+  if is_paused {
+    tab.tap("Dive in")
+    tab.tap("Pause")
+  }
+
+  rest_a_finger(tab, place, each(false, true))
+  tap_with_other_thumb(tab, if is_paused { "Swim on" } else { "Dive in" })
+  tab.finger_down(css(".stick"), 66.0, 56.0, finger: 2)
+  tab.finger_move(css(".stick"), 66.0, 10.0, finger: 2)
+  wait(1s)
+  expect river(tab) == "82 m to the river"
+}
+
+test "a thumb that's held or lifted during a pause leaves the stick working" {
+  set_time_limit(2m)
+  tab = open_phone("/?forest=1")
+  tab.tap("Dive in")
+  tab.finger_down(css(".stick"), 66.0, 66.0)
+  tap_with_other_thumb(tab, "Pause")
+  lifts = each(true, false)
+  if lifts { tab.finger_up() }
+  tap_with_other_thumb(tab, "Swim on")
+  if lifts { tab.finger_down(css(".stick"), 66.0, 66.0) }
+  tab.finger_move(css(".stick"), 66.0, 10.0)
+  wait(1s)
+  expect river(tab) == "82 m to the river"
 }
 
 test "a finger that scrolls, or is interrupted, presses nothing" {

@@ -16,6 +16,7 @@
   height: 40%;
   border-radius: 50%;
   background: #f7aab855;
+  pointer-events: none;
 }
 
 @media (any-pointer: coarse) {

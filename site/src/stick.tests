@@ -110,3 +110,15 @@ test "a second finger that brushes the stick doesn't stop her" {
   wait(1s)
   expect river(tab) == "82 m to the river"
 }
+
+test "a mouse can drag the stick too" {
+  tab = dive_on_a_phone()
+  tab.point_at(css(".stick"), 66.0, 66.0)
+  tab.pointer_down()
+  tab.point_at(css(".stick"), 66.0, -20.0)
+  wait(1s)
+  tab.pointer_up()
+  tab.point_at(css(".stick"), 66.0, 10.0)
+  wait(2s)
+  expect river(tab) == "81 m to the river"
+}
