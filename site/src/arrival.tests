@@ -1,7 +1,8 @@
 import test_tabs { BrowserTab, css, open_tab, wait }
+import ./forest { Forest }
 import ./leg { Leg }
 import ./player {
-  check_fit, check_zoom_buttons, color_on, open_phone, river, swim_leg, swim_to_the_river,
+  check_fit, check_zoom_buttons, color_on, open_phone, river, strength, swim_leg, swim_to_the_river,
 }
 import ./swim { Swim }
 import ./vector { Vector }
@@ -104,6 +105,59 @@ test "a whole journey leads from forest to forest, and ends with its times" {
 
   expect tab.texts(css("dl > div")) == figures
   expect tab.texts(css("footer button")) == ["Back to the title"]
+}
+
+// Leg 5 of a journey from forest 1.
+fn continue_at_leg_five(tab: BrowserTab) {
+  tab.store(:local, "journey", `{"journey":{"first":1,"times":[50,60,70,80]}}`)
+  tab.click("Continue: leg 5 of 5")
+}
+
+// The press comes at once, and again after 0.3 s and 0.9 s. This returns at 1.5 s.
+fn press_three_times(press: fn()) {
+  for gap in [300ms, 600ms, 600ms] {
+    press()
+    wait(gap)
+  }
+}
+
+fn tap_where_buzz_was(tab: BrowserTab) {
+  tab.finger_down(css("main"), 313.0, 724.0)
+  tab.finger_up()
+}
+
+test "presses in the first second don't throw away the end of a journey" {
+  set_time_limit(5m)
+  (is_touch, is_reduced) = each((true, false), (false, false), (true, true))
+  tab = if is_touch { open_phone("/") } else { open_tab("/") }
+  tab.set_frame_rate(10)
+  tab.set_reduced_motion(is_reduced)
+  wait(500ms)
+  continue_at_leg_five(tab)
+  _ = swim_to_the_river(tab, Swim.through(Forest(5), leg: :fifth))
+  press_three_times(() => if is_touch {
+    tap_where_buzz_was(tab)
+  } else {
+    tab.click("Back to the title")
+  })
+
+  expect tab.is_visible("Her journey is over") and tab.is_visible(css("#forest"))
+  expect tab.texts(css("dt"))[..5] == ["Leg 1", "Leg 2", "Leg 3", "Leg 4", "Leg 5"]
+  if is_touch { tab.tap("Back to the title") } else { tab.click("Back to the title") }
+  expect tab.is_visible("Dive in")
+}
+
+test "a finger that lands in the first second of her rest does nothing, though it lifts later" {
+  set_time_limit(5m)
+  tab = open_phone("/")
+  continue_at_leg_five(tab)
+  wait(100_500ms)
+  tab.finger_down("Try again", 15.0, 15.0)
+  wait(700ms)
+  tab.finger_up()
+  expect tab.is_visible("She needs to rest")
+  tab.tap("Try again")
+  expect strength(tab) == "100 s" and tab.has_text(css(".leg"), "Leg 5 of 5")
 }
 
 expect clock(125) == "2:05"
