@@ -160,4 +160,94 @@ test "a finger that lands in the first second of her rest does nothing, though i
   expect strength(tab) == "100 s" and tab.has_text(css(".leg"), "Leg 5 of 5")
 }
 
+type Ending = free_swim | leg_one | leg_five | rest
+
+// This returns in the very frame that the end screen opens.
+fn reach(tab: BrowserTab, ending: Ending) {
+  match ending {
+    :free_swim => {
+      tab.click("Dive in")
+      _ = swim_to_the_river(tab, Swim(1))
+    }
+    :leg_one => {
+      tab.click("Begin a journey")
+      _ = swim_to_the_river(tab, Swim.through(Forest(1), leg: :first))
+    }
+    :leg_five => {
+      continue_at_leg_five(tab)
+      _ = swim_to_the_river(tab, Swim.through(Forest(5), leg: :fifth))
+    }
+    :rest => {
+      continue_at_leg_five(tab)
+      wait(100s)
+    }
+  }
+}
+
+fn middles(tab: BrowserTab, parts: Str) -> List<(F64, F64)> {
+  tab.bounding_boxes(css(parts)).map(box => (box.x + box.width / 2.0, box.y + box.height / 2.0))
+}
+
+test "on every end screen, no press that begins in the first second does anything" {
+  set_time_limit(5m)
+  ending = Ending.all[each(0..Ending.all.size)]
+  tab = open_phone("/?forest=1")
+  reach(tab, ending)
+  (main, shown, map) = (css("main"), tab.screen(), tab.bounding_box(css(".paper")))
+  for gap in [300ms, 600ms, 99ms] {
+    tap_where_buzz_was(tab)
+    expect tab.screen() == shown
+    wait(gap)
+  }
+
+  for (x, y) in middles(tab, ".arrival :is(button, .frame)") {
+    tab.finger_down(main, x, y)
+    tab.finger_up()
+    expect tab.screen() == shown
+    tab.point_at(main, x, y)
+    tab.double_click(main)
+    expect tab.screen() == shown
+  }
+
+  // These are held past the second, while a later finger comes and goes.
+  buttons = middles(tab, "footer button")
+  tab.point_at(main, buttons[0].0, buttons[0].1)
+  tab.pointer_down()
+  for i, (x, y) in buttons { tab.finger_down(main, x, y, finger: i + 2) }
+
+  wait(1ms)
+  tab.tap(css("h1"))
+  tab.pointer_up()
+  for i in 0..buttons.size { tab.finger_up(finger: i + 2) }
+
+  expect tab.screen() == shown and tab.bounding_box(css(".paper")) == map and tab.copied() is none
+
+  // From now on, the first press works.
+  tab.tap("Zoom in")
+  expect tab.screen() != shown
+  if ending != :rest {
+    tab.tap("What she heard")
+    expect tab.attribute(css(".faded"), "id") == "forest"
+  }
+
+  tab.tap("Back to the title")
+  expect tab.is_visible("Dive in")
+}
+
+test "a press that began in the swim does nothing on its end screen" {
+  set_time_limit(5m)
+  tab = open_phone("/")
+  continue_at_leg_five(tab)
+  wait(99_900ms)
+
+  // "Try again" opens over both Buzz and the water beside it.
+  x = each(313.0, 245.0)
+  tab.finger_down(css("main"), x, 724.0)
+  wait(1200ms)
+  button = tab.bounding_box("Try again")
+  expect button.x < x < button.x + button.width and button.y < 724.0 < button.y + button.height
+  tab.finger_up()
+  expect tab.is_visible("She needs to rest")
+}
+
 expect clock(125) == "2:05"
