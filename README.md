@@ -39,6 +39,8 @@ Each forest grows from a number, which is kept in the address, so a link such as
 
 The pause menu and every end screen lead back to the title. M and 1 to 4 work in the pause menu too.
 
+A press that begins in an end screen's first second, or before it, does nothing there, by finger or mouse, however late it's let go. After that second, the first press works. The keys aren't held up, since an end screen opens with the focus on its heading.
+
 Every button answers one tap, wherever another finger is. A finger that slides more than 15 pixels presses nothing, except on the swim's own buttons. Of two fingers on the stick, the first steers until it lifts.
 
 ## Running it

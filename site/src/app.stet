@@ -38,7 +38,7 @@ view Page() {
     class="dark"
     on.keydown={press(event)}
     on.keyup={input.release(event)}
-    on.mount={presses.click_on_taps(element)}
+    on.mount={presses.listen(element)}
   >
     <Water/>
     match game.phase {

@@ -1,4 +1,4 @@
-import test_tabs { BrowserTab, css, open_tab, wait }
+import test_tabs { BrowserTab, becomes_true, css, open_tab, wait }
 import ./forest { Forest }
 import ./leg { Leg }
 import ./player {
@@ -62,6 +62,7 @@ test "reaching the river reveals the forest, her path and what she heard" {
   set_time_limit(10m)
   (tab, twin) = swim_freely()
   expect tab.is_visible("She found the river")
+  wait(1s)
   check_route(tab, twin)
   check_figures(tab, twin)
   check_layers(tab, twin)
@@ -224,7 +225,7 @@ test "on every end screen, no press that begins in the first second does anythin
 
   // From now on, the first press works.
   tab.tap("Zoom in")
-  expect tab.screen() != shown
+  expect becomes_true(1s, () => tab.bounding_box(css(".paper")).width == map.width * 2.0)
   if ending != :rest {
     tab.tap("What she heard")
     expect tab.attribute(css(".faded"), "id") == "forest"

@@ -48,6 +48,7 @@ test "the arrow shows beside her for her last 20 s, and not on the map or the ne
   }
 
   expect tab.is_visible("Her strength ran out 83 m from the river.") and reading(tab) is none
+  wait(1s)
   tab.click("Try again")
   wait(1s)
   expect strength(tab) == "179 s" and reading(tab) is none

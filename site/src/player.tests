@@ -150,5 +150,9 @@ pub fn swim_leg(tab: BrowserTab, leg: Leg, seed: Seed, idle_ms: Int = 0) -> Swim
   }
 
   wait(Duration.from_ms(idle_ms))
-  swim_to_the_river(tab, twin)
+  arrived = swim_to_the_river(tab, twin)
+
+  // An end screen takes no press in its first second.
+  wait(1s)
+  arrived
 }

@@ -65,6 +65,7 @@ test "a journey outlasts a visit to another forest, a free swim and a change of 
   saved = tab.stored(:local, "journey")
   tab.click("Dive in")
   _ = swim_to_the_river(tab, Swim(7))
+  wait(1s)
   check_fit(tab, end_screen)
   tab.click("Back to the title")
   tab.click("Begin a journey")

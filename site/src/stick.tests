@@ -97,7 +97,7 @@ test "after a leg that ends with a thumb on the stick, the next forest takes one
   tab.tap("Begin a journey")
   tab.finger_down(css(".stick"), 66.0, 66.0)
   _ = swim_leg(tab, :first, 1)
-  wait(2s)
+  wait(1s)
   tap_with_other_thumb(tab, "Next forest")
   expect tab.address() == "/?forest=2" and strength(tab) == "160 s"
 }
