@@ -1,5 +1,5 @@
-import test_tabs { BrowserTab, css, wait }
-import ./player { SilentSpeaker, check_fit, open_phone, strength }
+import test_tabs { BrowserTab, becomes_true, css, open_tab, wait }
+import ./player { SilentSpeaker, check_fit, open_phone, river, strength }
 import ./sound/speaker { Speaker }
 
 with test_tabs, Speaker = SilentSpeaker {}
@@ -92,4 +92,49 @@ test "the arrow has the color that the title teaches for a fish" {
   (_, some(rule)) = hud_style.cut_bytes(".fish-arrow \{") else panic("the arrow has no style")
   expect rule.cut('}').0.contains(" color: #7fd8ff;")
   expect title_style.contains(".chirp \{ color: #7fd8ff; }")
+}
+
+fn open_sideways(width: Int, height: Int) -> BrowserTab {
+  tab = open_phone("/")
+  tab.resize(width, height)
+  tab.store(:local, "journey", `{"journey":{"first":1,"times":[50]}}`)
+  tab.tap("Continue: leg 2 of 5")
+  tab
+}
+
+test "on a sideways phone, the murk hint leaves the stick to her thumb" {
+  set_time_limit(2m)
+  (width, height) = each((667, 331), (844, 290), (640, 280), (568, 320))
+  tab = open_sideways(width, height)
+  wait(500ms)
+  expect tab.has_text(css(".toast"), "murky") and river(tab) == "83 m to the river"
+  tab.finger_down(css("main"), 86.0, F64(height) - 130.0)
+  wait(3s)
+  expect river(tab).cut(' ').0.to_int() is some(meters) and meters <= 78
+  check_fit(tab, ".toast, .stick, .hud button, .strength")
+}
+
+test "a hint doesn't linger under the pointer, and its × dismisses it" {
+  set_time_limit(2m)
+  tab = open_tab("/?forest=1")
+  tab.set_frame_rate(10)
+  tab.click("Begin a journey")
+  wait(500ms)
+  box = tab.bounding_box(css(each(".toast", ".toast button")))
+  tab.point_at(css("main"), box.x + box.width / 2.0, box.y + box.height / 2.0)
+  always(
+    () => tab.count(css(".toast")) <= 1,
+    () => {
+      wait(6s)
+      expect tab.has_text(css(".toast"), "Swing her head")
+      wait(1500ms)
+      expect not tab.has_text(css("main"), "Swing her head")
+      wait(22s)
+    },
+  )
+  tab.press("escape")
+  tab.click("Start over")
+  expect becomes_true(8s, () => tab.has_text(css(".toast"), "A bump costs"))
+  tab.click("Dismiss")
+  expect not tab.is_visible(css(".toast"))
 }
