@@ -138,3 +138,49 @@ test "a hint doesn't linger under the pointer, and its × dismisses it" {
   tab.click("Dismiss")
   expect not tab.is_visible(css(".toast"))
 }
+
+// Phones both ways up, small windows and a laptop, and each side of the sizes at which a hint
+// moves.
+const hint_sizes = [
+  (320, 568), (360, 640), (390, 760), (390, 432), (480, 320), (480, 431), (480, 432), (568, 320),
+  (639, 300), (640, 280), (640, 383), (640, 384), (667, 331), (760, 390), (844, 290), (932, 430),
+  (1024, 768), (1280, 800),
+]
+
+test "at any size, a hint is whole, covers no control, and takes no press but on its ×" {
+  set_time_limit(3m)
+  tab = if each(true, false) { open_phone("/?forest=4") } else { open_tab("/?forest=4") }
+  tab.set_frame_rate(10)
+  tab.store(:local, "journey", `{"journey":{"first":1,"times":[50]}}`)
+  match each("free", "murky", "refused") {
+    "free" => tab.click("Dive in")
+    "murky" => tab.click("Continue: leg 2 of 5")
+    else => {
+      tab.set_storage_full(true)
+      tab.click("Begin a journey")
+      tab.click("Begin again")
+    }
+  }
+
+  // The hints about murk and leaves are the longest.
+  expect becomes_true(30s, () => tab.texts(css(".toast")).any(hint => hint.size > 80))
+  wait(500ms)
+  for (width, height) in hint_sizes {
+    tab.resize(width, height)
+    check_fit(tab, ".toast, .stick, .hud button, .strength")
+    hint = tab.bounding_box(css(".toast"))
+
+    // This step fails if anything but the water is there.
+    tab.point_at(css("#water"), hint.x + hint.width / 2.0, hint.y + hint.height / 2.0)
+  }
+}
+
+test "a hint takes no finger from her head" {
+  tab = open_phone("/?forest=1")
+  tab.tap("Dive in")
+  wait(500ms)
+  hint = tab.bounding_box(css(".toast"))
+  tab.finger_down(css("main"), hint.x + 10.0, hint.y + 10.0)
+  wait(1s)
+  expect (Speaker.place_river.calls.last()?.args.side else 0.0) > 0.1
+}
