@@ -43,6 +43,10 @@ A press that begins in an end screen's first second, or before it, does nothing 
 
 Every button answers one tap, wherever another finger is. A finger that slides more than 15 pixels presses nothing, except on the swim's own buttons. Of two fingers on the stick, the first steers until it lifts.
 
+## Hints
+
+A hint shows for 7 s, one at a time, and doesn't linger under the pointer. While she swims, it never covers the stick, a button or the strength bar, and only its × takes a touch or the pointer from the swim. On a screen under 432 pixels high it goes along the bottom, where it may cover her, and it's left out if that screen is also under 480 wide. It goes when she reaches an end screen or the title.
+
 ## Running it
 
     stet run --watch    # serves it, and prints its address
@@ -121,7 +125,7 @@ The proofs don't rule out the page stopping with an error. A few things are chec
 - If another tab finishes a leg while the title is asking whether to lose the journey, it asks again. A browser has no lock on its storage, so of two saves within a few milliseconds, one may be lost.
 - If the browser won't save, the tab remembers the journey until it's closed or reloaded, and tries again at the next leg or the next journey. If another tab has saved since, its finished legs stay. This tab's later legs are added to the same journey, and replace another that has no finished leg. They're dropped for another that has one, or if their own journey has been completed.
 - She remembers a fish until she catches it or the try ends, though its mark fades and it may have moved within its pool. The arrow stays at her right and turns there, with the view as the compass does.
-- Going back to the title dismisses a hint. In a pause, a hint moves to the top right unless there's room for it beside the menu.
+- In a pause, a hint moves to the top right unless there's room for it beside the menu.
 - Murk is explained on every try at leg 2. The title has an Unmute button while the sound is off, for its samples.
 
 ## The code

@@ -81,9 +81,36 @@ main:has(.gauge .unsaved) .toasts {
   font: italic 1.05rem / 1.35 var(--font-heading);
 }
 
-/* A hint from the swim may outlast it. */
-main:has(.title, .resting, .last) .toast {
-  display: none;
+/* While she swims, a hint lets every press through, apart from one on its ×. */
+main:has(.hud) :is(.toasts, .toast):not(dialog *) {
+  pointer-events: none;
+}
+
+.toast button {
+  pointer-events: auto;
+  touch-action: none;
+}
+
+/* On a short screen it goes along the bottom, between the stick and the paces, if there's room. */
+@media (height < 27rem) {
+  main:has(.hud) .toasts.toasts:not(dialog *) {
+    --toasts-inset: auto auto 0.25rem 9.75rem;
+    max-width: calc(100% - 18.25rem);
+
+    @media not (pointer: coarse) {
+      max-width: calc(100% - 21rem);
+    }
+
+    @media (width < 30rem) {
+      display: none;
+    }
+  }
+
+  .toast {
+    padding-block: 0.3rem;
+    font-size: 0.9rem;
+    line-height: 1.2;
+  }
 }
 
 @media (pointer: coarse) {

@@ -5,7 +5,7 @@ import widgets/toasts
 import ./camera { Camera, Screen }
 import ./clicks { Pace }
 import ./forest { Forest, Seed }
-import ./hints { Guide, hint_ms }
+import ./hints { Guide, Hint, hint_ms }
 import ./input
 import ./journey { Journey }
 import ./saves
@@ -92,8 +92,26 @@ pub fn return_to_title() {
   Speaker.turn_on()
 }
 
-// A leg's hint would be untrue in a free swim. Only its own button can end a toast early.
+// A toast's own timer would stop while the pointer is on it.
+action show_hint(hint: Hint) {
+  restart if running
+
+  // The closing takes a moment, and would otherwise catch the new toast.
+  close_toasts()
+  await next_draw()
+  toasts.show(hint.text, duration: 0s)
+  await sleep(Duration.from_ms(hint_ms))
+  close_toasts()
+}
+
+// A hint doesn't follow her to an end screen, or to the title.
 fn dismiss_hints() {
+  show_hint.stop()
+  close_toasts()
+}
+
+// Only its own button can end a toast early.
+fn close_toasts() {
   buttons = ".toast button"
   for i in reverse 0..Window.find(buttons, "").size { Window.click_match(buttons, i) }
 }
@@ -147,14 +165,13 @@ fn play(ms: u8, screen: Screen) {
   events = @swim.advance(ms, input.steering(look), @pace)
   soundtrack.play(events, @swim)
   @camera.follow(@swim.dolphin, @pace, F64(ms) / 1000.0)
-  if @guide.next_hint(@swim, ms) is some(hint) {
-    toasts.show(hint.text, duration: Duration.from_ms(hint_ms))
-  }
+  if @guide.next_hint(@swim, ms) is some(hint) { show_hint(hint) }
 }
 
 fn arrive() {
   if @swim.leg is not none { finish_leg() }
   @phase = :arrived
+  dismiss_hints()
   input.release_all()
   soundtrack.celebrate()
 }
@@ -172,6 +189,7 @@ fn finish_leg() {
 
 fn rest() {
   @phase = :resting
+  dismiss_hints()
   input.release_all()
   soundtrack.hush_river()
 }

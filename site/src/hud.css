@@ -35,7 +35,14 @@ p b {
 }
 
 .buttons {
+  display: flex;
   justify-self: end;
+}
+
+@media (width < 23rem) {
+  .hud {
+    inset-inline: 0.5rem;
+  }
 }
 
 .gauge {

@@ -143,7 +143,7 @@ test "a hint doesn't linger under the pointer, and its × dismisses it" {
 // moves.
 const hint_sizes = [
   (320, 568), (360, 640), (390, 760), (390, 432), (480, 320), (480, 431), (480, 432), (568, 320),
-  (639, 300), (640, 280), (640, 383), (640, 384), (667, 331), (760, 390), (844, 290), (932, 430),
+  (639, 300), (640, 280), (640, 431), (640, 432), (667, 331), (760, 390), (844, 290), (932, 430),
   (1024, 768), (1280, 800),
 ]
 
