@@ -251,4 +251,12 @@ test "a press that began in the swim does nothing on its end screen" {
   expect tab.is_visible("She needs to rest")
 }
 
+test "on a sideways phone, leg 1 ends with the next forest in view" {
+  set_time_limit(5m)
+  tab = open_phone("/?forest=1")
+  tab.resize(844, 290)
+  reach(tab, :leg_one)
+  check_fit(tab, "h1, footer button, .frame")
+}
+
 expect clock(125) == "2:05"
