@@ -2,7 +2,8 @@ import test_tabs { BrowserTab, becomes_true, css, open_tab, wait }
 import ./forest { Forest }
 import ./leg { Leg }
 import ./player {
-  check_fit, check_zoom_buttons, color_on, open_phone, river, strength, swim_leg, swim_to_the_river,
+  check_fit, check_zoom_buttons, color_on, open_phone, phones, river, strength, swim_leg,
+  swim_to_the_river,
 }
 import ./swim { Swim }
 import ./vector { Vector }
@@ -257,6 +258,24 @@ test "on a sideways phone, leg 1 ends with the next forest in view" {
   tab.resize(844, 290)
   reach(tab, :leg_one)
   check_fit(tab, "h1, footer button, .frame")
+}
+
+test "on any phone, every end screen has its heading, its buttons and its map in view" {
+  set_time_limit(5m)
+  ending = Ending.all[each(0..Ending.all.size)]
+  tab = open_phone("/?forest=1")
+
+  // A leg's screen is at its fullest when it also says that the browser won't save.
+  tab.set_storage_full(true)
+  reach(tab, ending)
+  expect tab.is_visible(css(".unsaved")) == (ending is :leg_one | :leg_five)
+  for (width, height) in phones {
+    tab.resize(width, height)
+    check_fit(tab, ".arrival :is(h1, p, [role=tab], .frame, dl, footer button)")
+    check_zoom_buttons(tab)
+    map = tab.bounding_box(css(".paper"))
+    expect max(map.width, map.height) >= 200.0
+  }
 }
 
 expect clock(125) == "2:05"

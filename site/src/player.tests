@@ -27,6 +27,10 @@ pub fn dive() -> BrowserTab {
   tab
 }
 
+pub const phones = [
+  (760, 390), (667, 331), (844, 290), (640, 280), (568, 320), (932, 430), (390, 760), (360, 640), (320, 568),
+]
+
 // Ten frames a second are the fewest at which the swim keeps up with the clock.
 pub fn open_phone(address: Str) -> BrowserTab {
   tab = open_blank_tab()
@@ -53,7 +57,7 @@ pub fn color_on(tab: BrowserTab, layer: Str, place: Vector) -> TestColor {
   tab.color_at(css(layer), (place.x + 50.0) * scale, (place.y + 50.0) * scale)
 }
 
-fn is_inside(inner: BoundingBox, outer: BoundingBox) -> Bool {
+pub fn is_inside(inner: BoundingBox, outer: BoundingBox) -> Bool {
   outer.x <= inner.x
     and outer.y <= inner.y
     and inner.x + inner.width <= outer.x + outer.width
