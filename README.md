@@ -37,7 +37,7 @@ Each forest grows from a number, which is kept in the address, so a link such as
 - **Times.** A leg's time is that of its successful try, rounded down to whole seconds. Leg 5 ends with the five times, their total and this browser's best total.
 - **Keeping it.** The browser keeps the journey, and each leg as she arrives, if it's the one that the kept journey awaits. The title offers to continue, and asks before another journey loses a finished leg. A completed journey leaves only the best total, and a free swim changes nothing that's kept. Unreadable data counts as none. If the browser won't save, the journey plays on, and the page says so.
 
-The pause menu and every end screen lead back to the title. M and 1 to 4 work in the pause menu too.
+The pause menu and every end screen lead back to the title. M and 1 to 4 work in the pause menu too. Each opens with its heading and all of its buttons in view, and an end screen with its map, on a sideways phone as small as 568 by 320 or 640 by 280. The menu's help and an end screen's figures may scroll.
 
 A press that begins in an end screen's first second, or before it, does nothing there, by finger or mouse, however late it's let go. After that second, the first press works. The keys aren't held up, since an end screen opens with the focus on its heading.
 
@@ -125,7 +125,7 @@ The proofs don't rule out the page stopping with an error. A few things are chec
 - If another tab finishes a leg while the title is asking whether to lose the journey, it asks again. A browser has no lock on its storage, so of two saves within a few milliseconds, one may be lost.
 - If the browser won't save, the tab remembers the journey until it's closed or reloaded, and tries again at the next leg or the next journey. If another tab has saved since, its finished legs stay. This tab's later legs are added to the same journey, and replace another that has no finished leg. They're dropped for another that has one, or if their own journey has been completed.
 - She remembers a fish until she catches it or the try ends, though its mark fades and it may have moved within its pool. The arrow stays at her right and turns there, with the view as the compass does.
-- In a pause, a hint moves to the top right unless there's room for it beside the menu.
+- In a pause, a hint stays beside the menu if there's room. Otherwise it moves to the top right, or on a small screen over the menu's help.
 - Murk is explained on every try at leg 2. The title has an Unmute button while the sound is off, for its samples.
 
 ## The code

@@ -64,8 +64,16 @@ main:has(.gauge .unsaved) .toasts {
 
 /* Where there's no room for a hint beside the pause menu, it goes up out of the way. */
 @media (width < 72rem) {
-  main:has(.gauge) dialog[open] .toasts {
+  main:has(.hud) dialog[open] .toasts {
     --toasts-inset: 1rem 1rem auto auto;
+  }
+}
+
+/* Where there's none above it either, it goes between the menu's heading and its buttons. */
+@media (height < 34rem), (height < 46rem) and (width < 48rem) {
+  main:has(.hud) dialog[open] .toasts {
+    --toasts-inset: 50% 1rem auto auto;
+    translate: 0 -50%;
   }
 }
 

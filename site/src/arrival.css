@@ -105,3 +105,58 @@ dd {
     grid-template-columns: repeat(5, 1fr);
   }
 }
+
+/* On a phone held sideways the figures go beside the map, and only they may scroll. */
+@media (height < 34rem) and (orientation: landscape) {
+  .arrival {
+    grid-template:
+      "header header" auto
+      "map note" auto
+      "map figures" minmax(0, 1fr)
+      "buttons buttons" auto / minmax(0, 1fr) 15rem;
+    gap: 0 1rem;
+    padding-block: 0.5rem;
+  }
+
+  header {
+    grid-area: header;
+    column-gap: 1rem;
+  }
+
+  .map {
+    grid-area: map;
+    margin-block: 0.5rem;
+  }
+
+  footer {
+    display: contents;
+  }
+
+  footer > :global(p) {
+    grid-area: note;
+    padding-top: 0.5rem;
+  }
+
+  dl {
+    grid-area: figures;
+    display: grid;
+    grid-template-columns: repeat(3, auto);
+    align-content: safe center;
+    gap: 0.25rem 0.5rem;
+    overflow-y: auto;
+    font-size: 0.8rem;
+  }
+
+  .last dl {
+    grid-template-columns: repeat(5, 1fr);
+  }
+
+  .row {
+    grid-area: buttons;
+    justify-content: end;
+  }
+
+  .row button {
+    padding-inline: 0.6rem;
+  }
+}

@@ -64,7 +64,7 @@ test "a leg can start over but not change its forest, and a free swim after it h
   wait(2s)
   tab.press("escape")
   expect tab.texts(css("dialog .row button")) == ["Swim on", "Start over", "Back to the title"]
-  check_fit(tab, "dialog > :is(h2, p, dl), dialog .row button, .toast")
+  check_fit(tab, "dialog :is(h2, p, dl), dialog .row button, .toast")
   tab.click("Start over")
   expect strength(tab) == "180 s" and river(tab) == "83 m to the river"
   tab.press("escape")

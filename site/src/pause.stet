@@ -5,12 +5,14 @@ import ./commands
 import ./game
 
 pub view PauseMenu() {
-  <Dialog aria-label="Paused" on.close={game.resume()} on.keydown={press(event)}>
+  <Dialog class="pause" aria-label="Paused" on.close={game.resume()} on.keydown={press(event)}>
     <h2>"Coming up for air"</h2>
-    <p>
-      "Swim with W, A, S and D, or the arrow keys. Turn her head with the pointer, or with Q and E. Hold Space for a buzz."
-    </p>
-    <shortcuts.Sheet commands={commands.all}/>
+    <div class="help">
+      <p>
+        "Swim with W, A, S and D, or the arrow keys. Turn her head with the pointer, or with Q and E. Hold Space for a buzz."
+      </p>
+      <shortcuts.Sheet commands={commands.all}/>
+    </div>
     <div class="row">
       <button class="primary" autofocus on.click={game.resume()}>"Swim on"</button>
       <button on.click={game.start_over()}>"Start over"</button>
