@@ -14,10 +14,6 @@ It's best with headphones. All of the sound is synthesized by the page.
 
 Each forest grows from a number, which is kept in the address, so a link such as `?forest=1` shares it.
 
-## Questions for the owner
-
-- **Should the arrow point to a fish that she hasn't heard?** It doesn't, since the brief says that a hidden thing returns nothing and that the screen shows only what was heard. So it passes over a nearer fish that has always been behind a trunk or outside her beam, and it points to where a fish was last heard, which may be a few meters from where it is now. The other way is to make it an exception, as the compass is.
-
 ## A journey
 
 "Dive in" starts a free swim, which she can't fail. "Begin a journey" starts five legs, in the title's forest and the next four numbers, with 1 after 99999.
@@ -101,7 +97,7 @@ These are about a journey.
 | The channels have no wood | That they lead to the river, clear of the banks | Generated forests, and a pilot who swims some |
 | A single move | That her head and shoulders stay out of the forest's wood and mud for a whole swim | Steering at random |
 
-The controls, the frame loop, the hints, and the map's drawing and other figures are only tested too. Tests reach the map by swimming whole forests with the keys, and one swims all five legs. Nobody has yet judged the sound by ear, and no test has real speakers.
+The controls, an end screen's first second, the layout, the frame loop, the hints, and the map's drawing and other figures are only tested too. Fingers are emulated, and no real phone has been tried. Tests reach the map by swimming whole forests with the keys, and one swims all five legs. Nobody has yet judged the sound by ear, and no test has real speakers.
 
 The proofs don't rule out the page stopping with an error. A few things are checked as it runs instead, such as that an echo fits in its click's sound, and that a position is within 200 meters. The proofs about sending sounds to the speaker rely on Stet's experimental model of a page.
 
@@ -113,6 +109,12 @@ The proofs don't rule out the page stopping with an error. A few things are chec
 - She brushes aside a leaf or a fish that lies on her brow, so that it neither answers nor hides anything.
 - A click's wave fades out at the murk's limit, since its shadows would show where the unmarked trunks are.
 - A tab that has fallen behind the kept journey says that its leg wasn't saved, and goes on to its own next one. It takes up the kept times when it finishes the awaited leg. If it never does, its total can't be the best.
+- The arrow never points to a fish that she hasn't heard, and may point to a place that its fish has left.
+- A crash into a narrow gap may count as two bumps.
+- Beginning a journey asks only when a finished leg would be lost, so not while another tab is still swimming leg 1.
+- On a phone, a paused hint may cover anything but the menu's heading and buttons.
+- A hint doesn't linger under the pointer.
+- High-contrast themes aren't supported.
 
 **Where the brief was silent**
 
@@ -142,4 +144,4 @@ It's all in site/src, apart from the script in test/. saved/ records the type th
 | State and controls | `game`, `saves`, `input`, `presses` and `commands` |
 | Views | `app`, `water`, `title`, `hud`, `stick`, `pause`, `arrival` and `map` |
 
-Of Stet's own parts it uses the look, storage, viewport, icons, dialog, toasts, tabs, tooltips, shortcuts and extra/zoomable. The keys for swimming don't go through shortcuts, which reports presses and not which keys are held. The five times are figures like the map's others, and don't use extra/data_table, since there's nothing to sort, filter or select.
+Of Stet's own parts it uses the look, storage, viewport, icons, dialog, toasts, tabs, tooltips, shortcuts and extra/zoomable. A hint is a toast with a timer of the page's own, since the widget's stops under the pointer. The keys for swimming don't go through shortcuts, which reports presses and not which keys are held. The five times are figures like the map's others, and don't use extra/data_table, since there's nothing to sort, filter or select.
