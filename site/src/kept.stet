@@ -90,11 +90,13 @@ pub fn Kept.retry(edit self, refused: Refused) {
     spec is_over = (old @journey) is none
       and (old @best) is not none
       and refused.held.journey?.first == ours.first
-    is_taken
-      or is_over
-      or (@journey is some(after)
+    spec saved_legs = (old @journey)?.times.size else 0
+    if not is_taken and not is_over {
+      @journey is some(after)
         and after.first == ours.first
-        and after.times.size >= ours.times.size)
+        and after.times.size >= ours.times.size
+        and every leg in saved_legs..ours.times.size { after.times[leg] == ours.times[leg] }
+    }
   }
 
   claim if refused.wanted.best is some(total) {

@@ -28,7 +28,8 @@ pub fn dive() -> BrowserTab {
 }
 
 pub const phones = [
-  (760, 390), (667, 331), (844, 290), (640, 280), (568, 320), (932, 430), (390, 760), (360, 640), (320, 568),
+  (760, 390), (667, 331), (844, 290), (640, 280), (568, 320), (932, 430), (390, 760), (360, 640),
+  (320, 568),
 ]
 
 // Ten frames a second are the fewest at which the swim keeps up with the clock.
