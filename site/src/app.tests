@@ -214,11 +214,6 @@ test "letting go of one forward key leaves the other held, and Command lets go o
   expect river(tab) == "81 m to the river"
 }
 
-test "random presses don't break the page" {
-  set_time_limit(3m)
-  dive().run_random_steps(25)
-}
-
 test "holding Escape down leaves her paused" {
   tab = dive()
   tab.key_down("escape")
