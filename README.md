@@ -33,9 +33,9 @@ Each forest grows from a number, which is kept in the address, so a link such as
 - **Times.** A leg's time is that of its successful try, rounded down to whole seconds. Leg 5 ends with the five times, their total and this browser's best total.
 - **Keeping it.** The browser keeps the journey, and each leg as she arrives, if it's the one that the kept journey awaits. The title offers to continue, and asks before another journey loses a finished leg. A completed journey leaves only the best total, and a free swim changes nothing that's kept. Unreadable data counts as none. If the browser won't save, the journey plays on, and the page says so.
 
-The pause menu and every end screen lead back to the title. M and 1 to 4 work in the pause menu too. Each opens with its heading and all of its buttons in view, and an end screen with its map, on a sideways phone as small as 568 by 320 or 640 by 280. The menu's help and an end screen's figures may scroll.
+The pause menu and every end screen lead back to the title. M and 1 to 4 work in the pause menu too. The menu and every end screen open with the heading and all of the buttons in view, and an end screen with its map, on a sideways phone as small as 568 by 320 or 640 by 280. The menu's help and an end screen's figures may scroll.
 
-A press that begins in an end screen's first second, or before it, does nothing there, by finger or mouse, however late it's let go. After that second, the first press works. The keys aren't held up, since an end screen opens with the focus on its heading.
+A press that begins in an end screen's first second, or before it, does nothing there, by finger or mouse, however late it's let go. After that second, the first press works. Keys work at once, since an end screen opens with the focus on its heading.
 
 Every button answers one tap, wherever another finger is. A finger that slides more than 15 pixels presses nothing, except on the swim's own buttons. Of two fingers on the stick, the first steers until it lifts.
 
