@@ -37,7 +37,7 @@ The pause menu and every end screen lead back to the title. M and 1 to 4 work in
 
 A press that begins in an end screen's first second, or before it, does nothing there, by finger or mouse, however late it's let go. After that second, the first press works. Keys work at once, since an end screen opens with the focus on its heading.
 
-Every button answers one tap, wherever another finger is. A finger that slides more than 15 pixels presses nothing, except on the swim's own buttons. Of two fingers on the stick, the first steers until it lifts.
+Every button answers one tap, wherever another finger is. A finger that slides more than 15 pixels presses nothing, except on the swim's own buttons. Of two fingers on the stick, the first steers until it lifts. A thumb that's held still through a pause steers again when it moves. After an end screen, it has to be put down again.
 
 ## Hints
 
@@ -129,6 +129,12 @@ The proofs don't rule out the page stopping with an error. A few things are chec
 - She remembers a fish until she catches it or the try ends, though its mark fades and it may have moved within its pool. The arrow stays at her right and turns there, with the view as the compass does.
 - In a pause, a hint stays beside the menu if there's room. Otherwise it moves to the top right, or on a small screen over the menu's help.
 - Murk is explained on every try at leg 2. The title has an Unmute button while the sound is off, for its samples.
+
+## Known faults
+
+- While a button's tooltip shows, it takes a second Escape to pause.
+- With a journey kept, the title's name opens partly off the screen at 1280 by 585.
+- M does nothing in a Russian, Greek or Hebrew layout, and the pace keys need Shift in a French one.
 
 ## The code
 
