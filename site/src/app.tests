@@ -1,6 +1,6 @@
-import test_tabs { css, open_tab, wait }
-import ./player { SilentSpeaker, dive, river }
+import test_tabs { css, wait }
 import ./clicks { Click }
+import ./helpers/page { SilentSpeaker, dive, laptop, open_page, river }
 import ./sound/mix
 import ./sound/synth { Orchestra }
 import ./things { Kind, Point, Thing }
@@ -8,7 +8,7 @@ import ./things { Kind, Point, Thing }
 with test_tabs, Speaker = SilentSpeaker {}
 
 test "the beam swings to the side that the pointer is on" {
-  tab = dive()
+  tab = dive(laptop)
   water = css("#water")
   wait(1s)
   tab.point_at(water, 1100.0, 590.0)
@@ -21,7 +21,7 @@ test "the beam swings to the side that the pointer is on" {
 
 test "after Q or E, she looks straight ahead, though the pointer was left to one side" {
   set_time_limit(2m)
-  tab = dive()
+  tab = dive(laptop)
   wait(1s)
   tab.point_at(css("#water"), 1100.0, 590.0)
   tab.press(each("q", "e"))
@@ -37,7 +37,7 @@ fn river_side() -> F64 {
 
 test "her head goes by the pointer or the keys, whichever turned it last" {
   set_time_limit(3m)
-  tab = dive()
+  tab = dive(laptop)
   tab.press("4")
   wait(1s)
 
@@ -63,7 +63,7 @@ test "her head goes by the pointer or the keys, whichever turned it last" {
 }
 
 test "the title is silent until a sample is asked for" {
-  tab = open_tab("/")
+  tab = open_page(laptop, "/")
   wait(1s)
   expect Speaker.play.calls.is_empty()
   tab.click("Fish chirp")
@@ -79,7 +79,7 @@ test "each button on the title has the color and the sound of the thing that it 
     ("Fish chirp", Kind.fish, "chirp"),
     ("Mud thuds", Kind.bank, "thud"),
   )
-  tab = open_tab("/")
+  tab = open_page(laptop, "/")
   expect tab.name_of(css(".sample.{class}")) == label
   tab.click(label)
   click = Click { number: 0, sent_at: 0, pace: :steady, origin: Point { x: 0, y: 0 }, facing: 0 }
@@ -93,7 +93,7 @@ test "each button on the title has the color and the sound of the thing that it 
 }
 
 test "when she looks to the right, the river is in her left ear" {
-  tab = dive()
+  tab = dive(laptop)
   tab.key_down("e")
   wait(1200ms)
   expect Speaker.play.calls.size == 3
@@ -107,7 +107,7 @@ fn clips_in(time: Duration) -> Int {
 }
 
 test "a held key swims her toward the river" {
-  tab = dive()
+  tab = dive(laptop)
   expect river(tab) == "83 m to the river"
   tab.key_down(each("w", "up"))
   wait(1s)
@@ -117,7 +117,7 @@ test "a held key swims her toward the river" {
 test "the other keys back her up, turn her and turn her head" {
   set_time_limit(2m)
   (back, turn, compass) = each(("s", "left", "54deg"), ("down", "right", "-54deg"))
-  tab = dive()
+  tab = dive(laptop)
   tab.key_down(back)
   tab.key_down("q")
   wait(1500ms)
@@ -133,7 +133,7 @@ test "the other keys back her up, turn her and turn her head" {
 
 test "the pace follows its keys and buttons, and Space buzzes only while it's held" {
   set_time_limit(2m)
-  tab = dive()
+  tab = dive(laptop)
   chosen = css(".paces [aria-pressed=true] b")
   tab.press("1")
   wait(1s)
@@ -151,7 +151,7 @@ test "the pace follows its keys and buttons, and Space buzzes only while it's he
 
 test "a pause holds the swim and its sound, and lets go of the keys" {
   set_time_limit(2m)
-  tab = dive()
+  tab = dive(laptop)
   tab.key_down("w")
   match each("escape", "button", "away") {
     "escape" => tab.press("escape")
@@ -169,7 +169,7 @@ test "a pause holds the swim and its sound, and lets go of the keys" {
 }
 
 test "starting over keeps the forest, and drops the echoes of the last swim" {
-  tab = dive()
+  tab = dive(laptop)
   tab.key_down("w")
   wait(1s)
   tab.press("escape")
@@ -182,13 +182,13 @@ test "starting over keeps the forest, and drops the echoes of the last swim" {
 }
 
 test "a link with a bad forest number gets a good one" {
-  tab = open_tab("/?forest={each("0", "100000", "oak")}")
+  tab = open_page(laptop, "/?forest={each("0", "100000", "oak")}")
   tab.click("Dive in")
   expect 1 <= (tab.address().strip_prefix("/?forest=")?.to_int() else 0) <= 99_999
 }
 
 test "the sound can be turned off and on again" {
-  tab = dive()
+  tab = dive(laptop)
   tab.press("m")
   tab.click("Unmute")
   expect Speaker.set_muted.calls.map(call => call.args.is_muted) == [true, false]
@@ -196,7 +196,7 @@ test "the sound can be turned off and on again" {
 
 test "the first hint shows as she dives, and swimming blindly ahead ends in a bump" {
   set_time_limit(2m)
-  tab = dive()
+  tab = dive(laptop)
   expect tab.has_text(css(".toast"), "Swing her head") and tab.count(css(".bumping")) == 0
   tab.key_down("w")
   wait(7s)
@@ -204,7 +204,7 @@ test "the first hint shows as she dives, and swimming blindly ahead ends in a bu
 }
 
 test "letting go of one forward key leaves the other held, and Command lets go of both" {
-  tab = dive()
+  tab = dive(laptop)
   tab.key_down("w")
   tab.key_down("up")
   tab.key_up("w")
@@ -215,7 +215,7 @@ test "letting go of one forward key leaves the other held, and Command lets go o
 }
 
 test "holding Escape down leaves her paused" {
-  tab = dive()
+  tab = dive(laptop)
   tab.key_down("escape")
   tab.key_repeat("escape")
   expect tab.is_visible("Coming up for air")
@@ -227,7 +227,7 @@ test "holding Escape down leaves her paused" {
 test "a key that's held as the pause menu opens or closes does nothing more" {
   set_time_limit(3m)
   (key, is_opening) = (each("escape", "enter", "space"), each(true, false))
-  tab = dive()
+  tab = dive(laptop)
   tab.focus("Pause")
   if not is_opening { tab.click("Pause") }
 
@@ -248,7 +248,7 @@ test "a key that's held as the pause menu opens or closes does nothing more" {
 
 test "M and 1 to 4 work in the pause menu, and leave it open" {
   (key, pace) = each(("1", "Slow"), ("2", "Steady"), ("3", "Quick"), ("4", "Buzz"))
-  tab = dive()
+  tab = dive(laptop)
   tab.press(if key == "1" { "2" } else { "1" })
   tab.press("escape")
   tab.press("m")
@@ -261,7 +261,7 @@ test "M and 1 to 4 work in the pause menu, and leave it open" {
 
 test "back at the title nothing is left of the swim, and a held Enter doesn't dive in again" {
   set_time_limit(2m)
-  tab = dive()
+  tab = dive(laptop)
   wait(1s)
   expect tab.is_visible(css(".toast"))
   tab.press("escape")
@@ -276,7 +276,7 @@ test "back at the title nothing is left of the swim, and a held Enter doesn't di
 }
 
 test "if she was muted, the title can turn the sound on for its samples" {
-  tab = dive()
+  tab = dive(laptop)
   tab.press("m")
   tab.press("escape")
   tab.click("Back to the title")

@@ -1,23 +1,15 @@
-import test_tabs { BrowserTab, becomes_true, css, open_tab, wait }
+import test_tabs { BrowserTab, becomes_true, css, wait }
 import ./forest { Forest }
-import ./leg { Leg }
-import ./player {
-  check_fit, check_zoom_buttons, color_on, open_phone, phones, river, strength, swim_leg,
-  swim_to_the_river,
+import ./helpers/layout { check_fit, check_zoom_buttons, phones }
+import ./helpers/page {
+  color_on, continue_at, dive, laptop, open_page, phone, river, strength, touch_screen,
 }
+import ./helpers/player { swim_leg, swim_to_the_river }
+import ./leg { Leg }
 import ./swim { Swim }
 import ./vector { Vector }
 
 with test_tabs
-
-fn swim_freely() -> (BrowserTab, Swim) {
-  tab = open_tab("/?forest=1")
-  tab.set_frame_rate(20)
-  wait(250ms)
-  tab.press("enter")
-  expect tab.texts(css(".caught")) == ["0 caught"]
-  (tab, swim_to_the_river(tab, Swim(1), frame_ms: 50, lets_go: false))
-}
 
 fn check_route(tab: BrowserTab, twin: Swim) {
   points = twin.journal.path.map(point => "{point.x.to_fixed(0)},{point.y.to_fixed(0)}")
@@ -61,7 +53,9 @@ fn check_layers(tab: BrowserTab, twin: Swim) {
 
 test "reaching the river reveals the forest, her path and what she heard" {
   set_time_limit(10m)
-  (tab, twin) = swim_freely()
+  tab = dive(laptop)
+  expect tab.texts(css(".caught")) == ["0 caught"]
+  twin = swim_to_the_river(tab, Swim(1), frame_ms: 50, lets_go: false)
   expect tab.is_visible("She found the river")
   wait(1s)
   check_route(tab, twin)
@@ -84,7 +78,7 @@ test "reaching the river reveals the forest, her path and what she heard" {
 
 test "a whole journey leads from forest to forest, and ends with its times" {
   set_time_limit(15m)
-  tab = open_phone("/?forest=99998")
+  tab = open_page(phone, "/?forest=99998")
   tab.click("Begin a journey")
   var figures = List<Text>(), total = 0
   for i, seed in [99_998, 99_999, 1, 2, 3] {
@@ -109,12 +103,6 @@ test "a whole journey leads from forest to forest, and ends with its times" {
   expect tab.texts(css("footer button")) == ["Back to the title"]
 }
 
-// Leg 5 of a journey from forest 1.
-fn continue_at_leg_five(tab: BrowserTab) {
-  tab.store(:local, "journey", `{"journey":{"first":1,"times":[50,60,70,80]}}`)
-  tab.click("Continue: leg 5 of 5")
-}
-
 // The press comes at once, and again after 0.3 s and 0.9 s. This returns at 1.5 s.
 fn press_three_times(press: fn()) {
   for gap in [300ms, 600ms, 600ms] {
@@ -131,11 +119,9 @@ fn tap_where_buzz_was(tab: BrowserTab) {
 test "presses in the first second don't throw away the end of a journey" {
   set_time_limit(5m)
   (is_touch, is_reduced) = each((true, false), (false, false), (true, true))
-  tab = if is_touch { open_phone("/") } else { open_tab("/") }
-  tab.set_frame_rate(10)
+  tab = open_page(if is_touch { phone } else { laptop })
   tab.set_reduced_motion(is_reduced)
-  wait(500ms)
-  continue_at_leg_five(tab)
+  continue_at(tab, :fifth)
   _ = swim_to_the_river(tab, Swim.through(Forest(5), leg: :fifth))
   press_three_times(() => if is_touch {
     tap_where_buzz_was(tab)
@@ -151,8 +137,8 @@ test "presses in the first second don't throw away the end of a journey" {
 
 test "a finger that lands in the first second of her rest does nothing, though it lifts later" {
   set_time_limit(5m)
-  tab = open_phone("/")
-  continue_at_leg_five(tab)
+  tab = open_page(phone)
+  continue_at(tab, :fifth)
   wait(100_500ms)
   tab.finger_down("Try again", 15.0, 15.0)
   wait(700ms)
@@ -176,11 +162,11 @@ fn reach(tab: BrowserTab, ending: Ending) {
       _ = swim_to_the_river(tab, Swim.through(Forest(1), leg: :first))
     }
     :leg_five => {
-      continue_at_leg_five(tab)
+      continue_at(tab, :fifth)
       _ = swim_to_the_river(tab, Swim.through(Forest(5), leg: :fifth))
     }
     :rest => {
-      continue_at_leg_five(tab)
+      continue_at(tab, :fifth)
       wait(100s)
     }
   }
@@ -193,7 +179,7 @@ fn middles(tab: BrowserTab, parts: Str) -> List<(F64, F64)> {
 test "on every end screen, no press that begins in the first second does anything" {
   set_time_limit(5m)
   ending = Ending.all[each(0..Ending.all.size)]
-  tab = open_phone("/?forest=1")
+  tab = open_page(phone)
   reach(tab, ending)
   (main, shown, map) = (css("main"), tab.screen(), tab.bounding_box(css(".paper")))
   for gap in [300ms, 600ms, 99ms] {
@@ -238,8 +224,8 @@ test "on every end screen, no press that begins in the first second does anythin
 
 test "a press that began in the swim does nothing on its end screen" {
   set_time_limit(5m)
-  tab = open_phone("/")
-  continue_at_leg_five(tab)
+  tab = open_page(phone)
+  continue_at(tab, :fifth)
   wait(99_900ms)
 
   // "Try again" opens over both Buzz and the water beside it.
@@ -254,8 +240,7 @@ test "a press that began in the swim does nothing on its end screen" {
 
 test "on a sideways phone, leg 1 ends with the next forest in view" {
   set_time_limit(5m)
-  tab = open_phone("/?forest=1")
-  tab.resize(844, 290)
+  tab = open_page(touch_screen(844, 290))
   reach(tab, :leg_one)
   check_fit(tab, "h1, footer button, .frame")
 }
@@ -263,7 +248,7 @@ test "on a sideways phone, leg 1 ends with the next forest in view" {
 test "on any phone, every end screen has its heading, its buttons and its map in view" {
   set_time_limit(5m)
   ending = Ending.all[each(0..Ending.all.size)]
-  tab = open_phone("/?forest=1")
+  tab = open_page(phone)
 
   // A leg's screen is at its fullest when it also says that the browser won't save.
   tab.set_storage_full(true)

@@ -1,6 +1,9 @@
-import test_tabs { becomes_true, css, open_tab, wait }
+import test_tabs { becomes_true, css, wait }
 import ./dolphin { Steering }
-import ./player { SilentSpeaker, check_fit, check_zoom_buttons, open_phone, river, strength }
+import ./helpers/layout { check_fit, check_zoom_buttons }
+import ./helpers/page {
+  SilentSpeaker, color_on, continue_at, laptop, open_page, phone, river, strength,
+}
 import ./sound/mix { Clip }
 import ./sound/synth
 
@@ -13,7 +16,7 @@ fn heartbeats() -> Int {
 
 test "left alone on a journey, she runs out of strength, rests and may try again" {
   set_time_limit(10m)
-  tab = open_phone("/?forest=42")
+  tab = open_page(phone, "/?forest=42")
   tab.click("Begin a journey")
   expect strength(tab) == "180 s" and tab.has_text(css(".leg"), "Leg 1 of 5")
   wait(1s)
@@ -45,9 +48,7 @@ test "left alone on a journey, she runs out of strength, rests and may try again
   var twin = Swim(42)
   for ms in [0, 250, 240] { _ = twin.advance(u8(ms), Steering {}, :steady) }
 
-  for mark in twin.sonar.marks[..5] {
-    expect player.color_on(tab, "#heard", mark.position()).a > 200
-  }
+  for mark in twin.sonar.marks[..5] { expect color_on(tab, "#heard", mark.position()).a > 200 }
 
   tab.click("Try again")
   expect strength(tab) == "180 s" and tab.has_text(css(".leg"), "Leg 1 of 5")
@@ -58,7 +59,7 @@ test "left alone on a journey, she runs out of strength, rests and may try again
 
 test "a leg can start over but not change its forest, and a free swim after it has no bar" {
   set_time_limit(2m)
-  tab = open_phone("/?forest=42")
+  tab = open_page(phone, "/?forest=42")
   tab.click("Begin a journey")
   tab.key_down("w")
   wait(2s)
@@ -79,8 +80,7 @@ const strength_hint = "A bump costs her 5 s of strength, and a fish restores 15 
 
 test "leg 1 says what a bump costs and a fish restores, and that doesn't follow her to a free swim" {
   set_time_limit(2m)
-  tab = open_tab("/?forest=1")
-  tab.set_frame_rate(10)
+  tab = open_page(laptop)
   tab.click("Begin a journey")
   expect becomes_true(30s, () => tab.is_visible(strength_hint))
   tab.press("escape")
@@ -91,11 +91,8 @@ test "leg 1 says what a bump costs and a fish restores, and that doesn't follow 
 
 test "on a wide screen, a pause keeps the hint off the strength bar and the leg's line" {
   set_time_limit(2m)
-  tab = open_tab("/")
-  tab.resize(1280, 800)
-  tab.store(:local, "journey", `{"journey":{"first":1,"times":[50]}}`)
-  tab.set_frame_rate(10)
-  tab.click("Continue: leg 2 of 5")
+  tab = open_page(laptop)
+  continue_at(tab, :second)
   wait(1s)
   tab.press("escape")
   expect tab.has_text(css("dialog .toast"), "murky")

@@ -1,5 +1,8 @@
-import test_tabs { BrowserTab, becomes_true, css, open_tab, wait }
-import ./player { SilentSpeaker, check_fit, open_phone, river, strength }
+import test_tabs { BrowserTab, becomes_true, css, wait }
+import ./helpers/layout { check_fit }
+import ./helpers/page {
+  SilentSpeaker, continue_at, dive, keep, laptop, open_page, phone, river, strength, touch_screen,
+}
 import ./sound/speaker { Speaker }
 
 with test_tabs, Speaker = SilentSpeaker {}
@@ -30,7 +33,7 @@ fn check_beside_her(tab: BrowserTab, neck_x: F64, neck_y: F64) {
 
 test "the arrow shows beside her for her last 20 s, and not on the map or the next try" {
   set_time_limit(10m)
-  tab = open_phone("/?forest=1")
+  tab = open_page(phone)
   tab.click("Begin a journey")
   wait(159_900ms)
   expect strength(tab) == "21 s" and reading(tab) is none
@@ -56,9 +59,8 @@ test "the arrow shows beside her for her last 20 s, and not on the map or the ne
 
 test "on leg 5 and muted, the arrow stands still in a pause, and swings left as she turns right" {
   set_time_limit(10m)
-  tab = open_phone("/")
-  tab.store(:local, "journey", `{"journey":{"first":42,"times":[50,50,50,50]}}`)
-  tab.click("Continue: leg 5 of 5")
+  tab = open_page(phone)
+  continue_at(tab, :fifth, first: 42)
   tab.press("m")
   wait(79_900ms)
   expect tab.address() == "/?forest=46" and reading(tab) is none
@@ -94,18 +96,11 @@ test "the arrow has the color that the title teaches for a fish" {
   expect title_style.contains(".chirp \{ color: #7fd8ff; }")
 }
 
-fn open_sideways(width: Int, height: Int) -> BrowserTab {
-  tab = open_phone("/")
-  tab.resize(width, height)
-  tab.store(:local, "journey", `{"journey":{"first":1,"times":[50]}}`)
-  tab.tap("Continue: leg 2 of 5")
-  tab
-}
-
 test "on a sideways phone, the murk hint leaves the stick to her thumb" {
   set_time_limit(2m)
   (width, height) = each((667, 331), (844, 290), (640, 280), (568, 320))
-  tab = open_sideways(width, height)
+  tab = open_page(touch_screen(width, height))
+  continue_at(tab, :second)
   wait(500ms)
   expect tab.has_text(css(".toast"), "murky") and river(tab) == "83 m to the river"
   tab.finger_down(css("main"), 86.0, F64(height) - 130.0)
@@ -116,8 +111,7 @@ test "on a sideways phone, the murk hint leaves the stick to her thumb" {
 
 test "a hint doesn't linger under the pointer, and its × dismisses it" {
   set_time_limit(2m)
-  tab = open_tab("/?forest=1")
-  tab.set_frame_rate(10)
+  tab = open_page(laptop)
   tab.click("Begin a journey")
   wait(500ms)
   box = tab.bounding_box(css(each(".toast", ".toast button")))
@@ -149,9 +143,8 @@ const hint_sizes = [
 
 test "at any size, a hint is whole, covers no control, and takes no press but on its ×" {
   set_time_limit(3m)
-  tab = if each(true, false) { open_phone("/?forest=4") } else { open_tab("/?forest=4") }
-  tab.set_frame_rate(10)
-  tab.store(:local, "journey", `{"journey":{"first":1,"times":[50]}}`)
+  tab = open_page(each(phone, laptop), "/?forest=4")
+  keep(tab, 1, [50])
   match each("free", "murky", "refused") {
     "free" => tab.click("Dive in")
     "murky" => tab.click("Continue: leg 2 of 5")
@@ -176,8 +169,7 @@ test "at any size, a hint is whole, covers no control, and takes no press but on
 }
 
 test "a hint takes no finger from her head" {
-  tab = open_phone("/?forest=1")
-  tab.tap("Dive in")
+  tab = dive(phone, frame_rate: 10)
   wait(500ms)
   hint = tab.bounding_box(css(".toast"))
   tab.finger_down(css("main"), hint.x + 10.0, hint.y + 10.0)

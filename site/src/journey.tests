@@ -1,6 +1,6 @@
 import ./dolphin { Steering }
 import ./forest { Forest }
-import ./pilot { crossing }
+import ./helpers/pilot { crossing }
 
 test "a pilot swims five forests in a row, past 99999, without running out" {
   set_time_limit(120s)

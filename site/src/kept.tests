@@ -1,5 +1,5 @@
+import ./helpers/pilot { crossing }
 import ./leg { Leg }
-import ./pilot { crossing }
 
 // Swims a whole journey from forest 42, whose legs take these times.
 fn complete(edit kept: Kept, times_ms: [Int]) -> Journey {

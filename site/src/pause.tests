@@ -1,12 +1,11 @@
 import test_tabs { css, wait }
-import ./player { check_fit, is_inside, open_phone, phones }
+import ./helpers/layout { check_fit, is_inside, phones }
+import ./helpers/page { dive, keep, open_page, phone, touch_screen }
 
 with test_tabs
 
 test "on a sideways phone, the menu opens with its heading in view" {
-  tab = open_phone("/?forest=1")
-  tab.resize(760, 390)
-  tab.tap("Dive in")
+  tab = dive(touch_screen(760, 390), frame_rate: 10)
   tab.tap("Pause")
   wait(500ms)
   check_fit(tab, "dialog h2, dialog .row button")
@@ -14,8 +13,8 @@ test "on a sideways phone, the menu opens with its heading in view" {
 
 test "on any phone, the menu opens with its heading and buttons in view, and clear of a hint" {
   set_time_limit(3m)
-  tab = open_phone("/?forest=1")
-  tab.store(:local, "journey", `{"journey":{"first":1,"times":[50]}}`)
+  tab = open_page(phone)
+  keep(tab, 1, [50])
   tab.tap(each("Dive in", "Continue: leg 2 of 5"))
   for (width, height) in phones {
     tab.resize(width, height)

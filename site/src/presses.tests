@@ -1,5 +1,5 @@
 import test_tabs { BrowserTab, css, wait }
-import ./player { dive, open_phone, river, tap_with_other_thumb }
+import ./helpers/page { dive, keep, laptop, open_page, phone, river, tap_with_other_thumb }
 
 with test_tabs
 
@@ -20,8 +20,8 @@ fn rest_a_finger(tab: BrowserTab, place: (F64, F64), slides: Bool) {
 test "wherever another finger is, one tap starts, pauses, resumes or leaves a swim" {
   set_time_limit(3m)
   (place, slides) = (places[each(0..places.size)], each(false, true))
-  tab = open_phone("/?forest=1")
-  tab.store(:local, "journey", `{"journey":{"first":1,"times":[50]}}`)
+  tab = open_page(phone)
+  keep(tab, 1, [50])
   steps = [
     ("Continue: leg 2 of 5", "Leg 2 of 5"),
     ("Pause", "Swim on"),
@@ -56,7 +56,7 @@ test "wherever another finger comes or goes, the stick swims her" {
 
   // While two fingers are on the stick, it can only follow one.
   if place == places[0] and is_first and not lifts { return }
-  tab = open_phone("/?forest=1")
+  tab = open_page(phone)
   tab.tap("Begin a journey")
   if is_first { rest_a_finger(tab, place, slides) }
   tab.finger_down(css(".stick"), 66.0, 56.0, finger: 2)
@@ -74,7 +74,7 @@ test "wherever another finger comes or goes, the stick swims her" {
 test "a finger that's left over from the title or the pause menu doesn't stop the stick" {
   set_time_limit(3m)
   (is_paused, place) = (each(true, false), each((86.0, 674.0), (195.0, 380.0)))
-  tab = open_phone("/?forest=1")
+  tab = open_page(phone)
   if is_paused {
     tab.tap("Dive in")
     tab.tap("Pause")
@@ -90,8 +90,7 @@ test "a finger that's left over from the title or the pause menu doesn't stop th
 
 test "a thumb that's held or lifted during a pause leaves the stick working" {
   set_time_limit(2m)
-  tab = open_phone("/?forest=1")
-  tab.tap("Dive in")
+  tab = dive(phone, frame_rate: 10)
   tab.finger_down(css(".stick"), 66.0, 66.0)
   tap_with_other_thumb(tab, "Pause")
   lifts = each(true, false)
@@ -105,7 +104,7 @@ test "a thumb that's held or lifted during a pause leaves the stick working" {
 
 test "a finger that scrolls, or is interrupted, presses nothing" {
   set_time_limit(2m)
-  tab = open_phone("/?forest=1")
+  tab = open_page(phone)
   if each(false, true) { tab.finger_down(css("main"), 195.0, 60.0, finger: 2) }
   tab.finger_down("Dive in", 40.0, 45.0)
   if each(false, true) {
@@ -120,8 +119,8 @@ test "a finger that scrolls, or is interrupted, presses nothing" {
 
 test "a finger that's left on a button doesn't press it through a question" {
   set_time_limit(2m)
-  tab = open_phone("/?forest=1")
-  tab.store(:local, "journey", `{"journey":{"first":1,"times":[50]}}`)
+  tab = open_page(phone)
+  keep(tab, 1, [50])
   tab.finger_down("Dive in", 15.0, 15.0)
   tap_with_other_thumb(tab, "Begin a journey")
   tab.finger_up()
@@ -133,11 +132,11 @@ test "a finger that's left on a button doesn't press it through a question" {
 // test's fake.
 test "random presses don't break the page" {
   set_time_limit(3m)
-  dive().run_random_steps(25)
+  dive(laptop).run_random_steps(25)
 }
 
 test "a reload in the middle of a swim goes back to the title" {
-  tab = dive()
+  tab = dive(laptop)
   wait(1s)
   tab.reload()
   expect tab.is_visible("Dive in")

@@ -1,18 +1,16 @@
 import json
-import test_tabs { BoundingBox, BrowserTab, css, open_tab, wait }
-import ./player { check_fit, open_phone, strength, swim_leg, swim_to_the_river }
+import test_tabs { BoundingBox, BrowserTab, css, wait }
+import ./helpers/layout { check_fit }
+import ./helpers/page {
+  continue_at, keep, kept_text, laptop, open_page, phone, strength, touch_screen,
+}
+import ./helpers/player { swim_leg, swim_to_the_river }
 
 with test_tabs
 
 const refusal = "This browser won't save the journey."
 const passed_over = "This leg wasn't saved, as the kept journey has changed."
 const end_screen = ".arrival :is(h1, p, [role=tab], .frame, dt, dd, footer button)"
-
-fn open_with(saved: Str) -> BrowserTab {
-  tab = open_phone("/?forest=7")
-  tab.store(:local, "journey", saved)
-  tab
-}
 
 fn offers(tab: BrowserTab) -> List<Text> { tab.texts(css(".start")) }
 fn kept(tab: BrowserTab) -> Kept? { json.try_decode<Kept>(try tab.stored(:local, "journey")) }
@@ -33,8 +31,8 @@ fn check_title(tab: BrowserTab, dolphin: BoundingBox = her_upright) {
 test "on a phone held sideways, the title opens with all of it in view, and clear of her" {
   set_time_limit(2m)
   (width, height) = each((760, 390), (667, 331))
-  tab = open_with(`{"journey":{"first":1,"times":[50]}}`)
-  tab.resize(width, height)
+  tab = open_page(touch_screen(width, height), "/?forest=7")
+  keep(tab, 1, [50])
   tab.reload()
   wait(1s)
   expect offers(tab) == ["Continue: leg 2 of 5", "Dive in", "Begin a journey"]
@@ -53,7 +51,7 @@ test "on a phone held sideways, the title opens with all of it in view, and clea
 
 test "a journey outlasts a visit to another forest, a free swim and a change of mind" {
   set_time_limit(10m)
-  tab = open_phone("/?forest=42")
+  tab = open_page(phone, "/?forest=42")
   tab.click("Begin a journey")
   first = swim_leg(tab, :first, 42)
   tab.click("Next forest")
@@ -79,11 +77,12 @@ test "a journey outlasts a visit to another forest, a free swim and a change of 
 
 test "beginning again asks about the legs that are kept now, even if this tab hasn't heard of them" {
   set_time_limit(2m)
-  tab = open_with(`{"journey":{"first":42,"times":[]},"best":358}`)
-  tab.store(:local, "journey", `{"journey":{"first":42,"times":[50]},"best":358}`, is_heard: false)
+  tab = open_page(phone, "/?forest=7")
+  keep(tab, 42, [], best: 358)
+  keep(tab, 42, [50], best: 358, is_heard: false)
   tab.click("Begin a journey")
   expect tab.has_text(css("dialog"), "1 finished leg.")
-  tab.store(:local, "journey", `{"journey":{"first":42,"times":[50,60]},"best":358}`)
+  keep(tab, 42, [50, 60], best: 358)
   tab.click("Begin again")
   expect tab.has_text(css("dialog"), "2 finished legs.") and times(tab) == [50, 60]
   tab.click("Begin again")
@@ -93,7 +92,8 @@ test "beginning again asks about the legs that are kept now, even if this tab ha
 
 test "holding Enter on the button that begins a journey doesn't answer its question" {
   set_time_limit(2m)
-  tab = open_with(`{"journey":{"first":42,"times":[50]}}`)
+  tab = open_page(phone, "/?forest=7")
+  keep(tab, 42, [50])
   tab.focus("Begin a journey")
   tab.key_down("enter")
   expect tab.is_visible("Begin another journey?")
@@ -105,10 +105,10 @@ test "holding Enter on the button that begins a journey doesn't answer its quest
 
 test "of two tabs, only the one that finishes a leg first saves it" {
   set_time_limit(10m)
-  late = open_with(`{"journey":{"first":42,"times":[50]}}`)
-  late.click("Continue: leg 2 of 5")
+  late = open_page(phone)
+  continue_at(late, :second, first: 42)
   late.hide()
-  early = open_phone("/")
+  early = open_page(phone, "/")
   early.click("Continue: leg 2 of 5")
 
   // She dawdles, so that this tab's time can be told from the other's.
@@ -130,7 +130,8 @@ test "of two tabs, only the one that finishes a leg first saves it" {
 
 test "a slower journey leaves the best total, and nothing else" {
   set_time_limit(5m)
-  tab = open_with(`{"journey":{"first":42,"times":[61,70,55,143]},"best":358}`)
+  tab = open_page(phone, "/?forest=7")
+  keep(tab, 42, [61, 70, 55, 143], best: 358)
   tab.reload()
   wait(500ms)
   tab.click("Continue: leg 5 of 5")
@@ -145,11 +146,9 @@ test "a slower journey leaves the best total, and nothing else" {
 
 test "with unreadable data, the title is a new player's, and a journey can be begun and kept" {
   set_time_limit(2m)
-  new = open_tab("/?forest=7", browser: "new")
-  expected = new.screen()
-  new.close()
-  tab = open_tab("/?forest=7")
-  tab.store(:local, "journey", each("nonsense", `{"journey":{"first":42,"times":[1,2,3,4,5]}}`))
+  tab = open_page(laptop, "/?forest=7")
+  expected = tab.screen()
+  tab.store(:local, "journey", each("nonsense", kept_text(42, [1, 2, 3, 4, 5])))
   tab.reload()
   expect tab.screen() == expected
   tab.click("Begin a journey")
@@ -160,7 +159,7 @@ test "with unreadable data, the title is a new player's, and a journey can be be
 
 test "if the browser won't save, the journey plays on and the page says so" {
   set_time_limit(5m)
-  tab = open_phone("/?forest=42")
+  tab = open_page(phone, "/?forest=42")
   tab.set_storage_full(true)
   tab.click("Begin a journey")
   expect tab.is_visible(refusal)
@@ -179,7 +178,7 @@ test "if the browser won't save, the journey plays on and the page says so" {
 // This tab's journey from forest 1 is refused. Then the storage is freed, and a second tab begins
 // one from forest 9.
 fn refuse_one_tab_and_begin_in_another() -> (BrowserTab, BrowserTab) {
-  first = open_phone("/?forest=1")
+  first = open_page(phone)
   first.set_storage_full(true)
   first.click("Begin a journey")
   expect first.is_visible(refusal)
@@ -187,7 +186,7 @@ fn refuse_one_tab_and_begin_in_another() -> (BrowserTab, BrowserTab) {
   first.click("Back to the title")
   first.set_storage_full(false)
   first.hide()
-  second = open_phone("/?forest=9")
+  second = open_page(phone, "/?forest=9")
   second.click("Begin a journey")
   (first, second)
 }
@@ -226,14 +225,13 @@ test "a tab that was refused asks before it loses a leg that another has finishe
 
 test "whatever was refused or saved elsewhere, a begun journey asks about kept legs and is saved" {
   set_time_limit(5m)
-  tab = open_tab("/?forest=7")
-  tab.set_frame_rate(1)
+  tab = open_page(laptop, "/?forest=7", frame_rate: 1)
 
   // What another tab leaves, whether that has a finished leg, and its best total.
   others: List<(Text?, Bool, Size?)> = [
-    (`{"journey":{"first":9,"times":[]}}`, false, none),
-    (`{"journey":{"first":9,"times":[50]},"best":358}`, true, 358),
-    (`{"journey":{"first":7,"times":[50,60]}}`, true, none),
+    (kept_text(9, []), false, none),
+    (kept_text(9, [50], best: 358), true, 358),
+    (kept_text(7, [50, 60]), true, none),
     (`{"best":300}`, false, 300),
     ("nonsense", false, none),
   ]
@@ -274,16 +272,11 @@ test "whatever was refused or saved elsewhere, a begun journey asks about kept l
 test "whatever was refused or saved elsewhere, a leg is saved unless that would lose a kept one" {
   set_time_limit(10m)
   has_leg = each(false, true)
-  tab = open_phone("/?forest=42")
+  tab = open_page(phone, "/?forest=42")
   tab.set_storage_full(true)
   tab.click("Begin a journey")
   tab.set_storage_full(false)
-  other = if has_leg {
-    `{"journey":{"first":9,"times":[50]}}`
-  } else {
-    `{"journey":{"first":9,"times":[]}}`
-  }
-
+  other = if has_leg { kept_text(9, [50]) } else { kept_text(9, []) }
   tab.store(:local, "journey", other)
   seconds = swim_leg(tab, :first, 42).sonar.now / 1000
   expect tab.is_visible(passed_over) == has_leg and not tab.is_visible(refusal)

@@ -1,21 +1,14 @@
-import test_tabs { BrowserTab, css, open_blank_tab, wait }
-import ./player { SilentSpeaker, open_phone, river, strength, swim_leg, tap_with_other_thumb }
+import test_tabs { BrowserTab, css, wait }
+import ./helpers/page {
+  SilentSpeaker, dive, open_page, phone, river, strength, tap_with_other_thumb,
+}
+import ./helpers/player { swim_leg }
 import ./sound/speaker { Speaker }
 
 with test_tabs, Speaker = SilentSpeaker {}
 
-fn dive_on_a_phone() -> BrowserTab {
-  tab = open_blank_tab()
-  tab.add_touch_screen()
-  tab.resize(390, 760)
-  tab.visit("/?forest=1")
-  tab.set_frame_rate(20)
-  tab.tap("Dive in")
-  tab
-}
-
 test "one thumb swims while the other turns her head, until the touch is interrupted" {
-  tab = dive_on_a_phone()
+  tab = dive(phone)
   water = css("#water")
   expect not tab.bounding_box(css(".stick")).overlaps(tab.bounding_box(css(".paces")))
   tab.finger_down(css(".stick"), 66.0, 10.0)
@@ -31,7 +24,7 @@ test "one thumb swims while the other turns her head, until the touch is interru
 }
 
 test "as she turns right, the compass swings left" {
-  tab = dive_on_a_phone()
+  tab = dive(phone)
   tab.finger_down(css(".stick"), 122.0, 66.0)
   wait(500ms)
   tab.finger_up()
@@ -40,7 +33,7 @@ test "as she turns right, the compass swings left" {
 }
 
 test "the other thumb can change her pace while the stick is held" {
-  tab = dive_on_a_phone()
+  tab = dive(phone)
   tab.finger_down(css(".stick"), 66.0, 10.0)
   tap_with_other_thumb(tab, "Quick")
   expect tab.texts(css(".paces [aria-pressed=true] b")) == ["Quick"]
@@ -61,12 +54,12 @@ fn screens_after(tab: BrowserTab, press: fn(Str)) -> List<Text> {
 
 test "a tap on any button does what one click does, wherever the other thumb is" {
   set_time_limit(2m)
-  with_mouse = dive_on_a_phone()
+  with_mouse = dive(phone)
   clicked = screens_after(with_mouse, label => with_mouse.click(label))
   with_mouse.close()
   expect Set.of(clicked).size == clicked.size
 
-  tab = dive_on_a_phone()
+  tab = dive(phone)
   if each(none, some(".stick"), some("#water")) is some(held) {
     tab.finger_down(css(held), 66.0, 30.0)
   }
@@ -77,7 +70,7 @@ test "a tap on any button does what one click does, wherever the other thumb is"
 test "with a thumb on the stick, each button of the pause menu answers one tap" {
   set_time_limit(2m)
   label = each("Swim on", "Start over", "New forest", "Back to the title")
-  tab = dive_on_a_phone()
+  tab = dive(phone)
   tab.finger_down(css(".stick"), 66.0, 10.0)
   wait(1s)
   tap_with_other_thumb(tab, "Pause")
@@ -93,7 +86,7 @@ test "with a thumb on the stick, each button of the pause menu answers one tap" 
 
 test "after a leg that ends with a thumb on the stick, the next forest takes one tap" {
   set_time_limit(5m)
-  tab = open_phone("/?forest=1")
+  tab = open_page(phone)
   tab.tap("Begin a journey")
   tab.finger_down(css(".stick"), 66.0, 66.0)
   _ = swim_leg(tab, :first, 1)
@@ -103,7 +96,7 @@ test "after a leg that ends with a thumb on the stick, the next forest takes one
 }
 
 test "a second finger that brushes the stick doesn't stop her" {
-  tab = dive_on_a_phone()
+  tab = dive(phone)
   tab.finger_down(css(".stick"), 66.0, 10.0)
   tab.finger_down(css(".stick"), 66.0, 110.0, finger: 2)
   tab.finger_up(finger: 2)
@@ -112,7 +105,7 @@ test "a second finger that brushes the stick doesn't stop her" {
 }
 
 test "a mouse can drag the stick too" {
-  tab = dive_on_a_phone()
+  tab = dive(phone)
   tab.point_at(css(".stick"), 66.0, 66.0)
   tab.pointer_down()
   tab.point_at(css(".stick"), 66.0, -20.0)

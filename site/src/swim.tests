@@ -1,5 +1,5 @@
 import random
-import ./pilot
+import ./helpers/pilot
 import ./things { Kind }
 import ./vector { Vector, polar }
 

@@ -1,8 +1,8 @@
-import test_tabs { BrowserTab, TestColor, css, open_tab, wait }
+import test_tabs { BrowserTab, TestColor, css, wait }
 import ./clicks { Pace }
 import ./dolphin { Steering, widest_look }
 import ./forest { Seed }
-import ./player { SilentSpeaker }
+import ./helpers/page { Device, SilentSpeaker, continue_at, dive, laptop, open_page }
 import ./sonar { Mark }
 import ./sound/mix { Clip }
 import ./sound/speaker { Speaker }
@@ -26,9 +26,7 @@ test "a knock is drawn where and when it's heard, and trees that weren't heard a
 
   knock = twin.sonar.marks.first_where(mark => mark.voice == :knock and 800 < mark.distance < 1100)
     else panic("there's no wood at that distance")
-  tab = open_tab("/?forest=1")
-  tab.set_frame_rate(20)
-  tab.press("enter")
+  tab = dive(laptop)
   wait(300ms)
   expect color_at(tab, knock.position()).a < 60
   wait(150ms)
@@ -59,9 +57,8 @@ test "behind the title, where nothing is heard, nothing is marked" {
   var twin = Swim(1)
   for ms in [0, 250, 240] { _ = twin.advance(u8(ms), Steering {}, :steady) }
 
-  tab = open_tab("/?forest=1")
-  tab.set_frame_rate(20)
-  wait(1s)
+  tab = open_page(laptop, frame_rate: 20)
+  wait(500ms)
   expect Speaker.play.calls.is_empty() and twin.sonar.marks.size > 10
   for mark in twin.sonar.marks { expect color_at(tab, mark.position()).a < 60 }
 
@@ -88,11 +85,7 @@ test "her marks don't follow her back to the title" {
 data Twins { tab: BrowserTab, twin: Swim, pace: Pace }
 
 fn Twins.new(seed: Seed, pace: Pace = :steady, pixel_ratio: F64 = 1.0) -> Twins {
-  tab = open_tab("/?forest={seed}")
-  tab.resize(1280, 800, pixel_ratio: pixel_ratio)
-  tab.set_frame_rate(20)
-  wait(250ms)
-  tab.press("enter")
+  tab = dive(Device { ..laptop, pixel_ratio }, seed: seed)
   tab.click(pace.label)
   var twin = Swim(seed)
   _ = twin.advance(0, Steering {}, :steady)
@@ -236,17 +229,6 @@ test "marks fade steadily, and are almost gone before they vanish" {
   expect shoal.all(one => twins.shows(one.position) and twins.color_at(one.position).a == 0)
 }
 
-// The page's first half second of leg 4 in forest 42, or of a free swim there.
-fn first_click(is_murky: Bool) -> BrowserTab {
-  tab = open_tab("/?forest=42")
-  tab.store(:local, "journey", `{"journey":{"first":39,"times":[50,50,50]}}`)
-  tab.set_frame_rate(20)
-  wait(250ms)
-  tab.focus(if is_murky { "Continue: leg 4 of 5" } else { "Dive in" })
-  tab.press("enter")
-  tab
-}
-
 test "on leg 4, nothing on the water tells of an echo from beyond the line at 5 m" {
   set_time_limit(3m)
   var twin = Swim(42)
@@ -257,7 +239,8 @@ test "on leg 4, nothing on the water tells of an echo from beyond the line at 5 
   far = twin.sonar.marks.filter(mark => 530 < mark.distance < 1100)
   expect near.size > 0 and far.size > 10
   is_murky = each(true, false)
-  tab = first_click(is_murky)
+  tab = open_page(laptop, "/?forest=42", frame_rate: 20)
+  if is_murky { continue_at(tab, :fourth, first: 39) } else { tab.press_in("Dive in", "enter") }
   wait(450ms)
   for mark in near { expect color_at(tab, mark.position()).a > 100 }
   for mark in far[..10] {
@@ -286,10 +269,8 @@ fn first_clip() -> Clip {
 
 test "leg 2 explains the murk, and does again on another try" {
   set_time_limit(2m)
-  tab = open_tab("/")
-  tab.store(:local, "journey", `{"journey":{"first":1,"times":[50]}}`)
-  tab.set_frame_rate(10)
-  tab.click("Continue: leg 2 of 5")
+  tab = open_page(laptop)
+  continue_at(tab, :second)
   expect tab.has_text(css(".toast"), "murky")
   wait(7500ms)
   expect not tab.has_text(css(".toast"), "murky")

@@ -1,9 +1,9 @@
 // A test pilot who knows the forest, and only does what a person could do with the keys.
-import ./dolphin { Steering }
-import ./forest { Forest, Seed }
-import ./leg { Leg }
-import ./swim { Swim }
-import ./vector { turn_between }
+import ../dolphin { Steering }
+import ../forest { Forest, Seed }
+import ../leg { Leg }
+import ../swim { Swim }
+import ../vector { turn_between }
 
 pub fn follow_channel(swim: Swim) -> Steering {
   (points, here) = (swim.forest.channels[0], swim.dolphin.position)
