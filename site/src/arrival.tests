@@ -1,6 +1,6 @@
 import test_tabs { BrowserTab, becomes_true, css, wait }
 import ./forest { Forest }
-import ./helpers/layout { check_fit, check_zoom_buttons, phones }
+import ./helpers/layout { check_end_screen, check_zoom_buttons, phones }
 import ./helpers/page {
   color_on, continue_at, dive, laptop, open_page, phone, river, strength, touch_screen,
 }
@@ -85,8 +85,7 @@ test "a whole journey leads from forest to forest, and ends with its times" {
     seconds = swim_leg(tab, Leg.all[i], seed).sonar.now / 1000
     figures.push("Leg {i + 1} 0:{seconds}")
     total += seconds
-    check_fit(tab, ".arrival :is(h1, p, [role=tab], .frame, dt, dd, footer button)")
-    check_zoom_buttons(tab)
+    check_end_screen(tab)
     expect tab.is_visible(css("#forest"))
     if i == 4 { break }
     expect tab.texts(css("dl > div"))[0] == "Time 0:{seconds}"
@@ -242,7 +241,7 @@ test "on a sideways phone, leg 1 ends with the next forest in view" {
   set_time_limit(5m)
   tab = open_page(touch_screen(844, 290))
   reach(tab, :leg_one)
-  check_fit(tab, "h1, footer button, .frame")
+  check_end_screen(tab, may_scroll: true)
 }
 
 test "on any phone, every end screen has its heading, its buttons and its map in view" {
@@ -256,8 +255,7 @@ test "on any phone, every end screen has its heading, its buttons and its map in
   expect tab.is_visible(css(".unsaved")) == (ending is :leg_one | :leg_five)
   for (width, height) in phones {
     tab.resize(width, height)
-    check_fit(tab, ".arrival :is(h1, p, [role=tab], .frame, dl, footer button)")
-    check_zoom_buttons(tab)
+    check_end_screen(tab, may_scroll: true)
     map = tab.bounding_box(css(".paper"))
     expect max(map.width, map.height) >= 200.0
   }

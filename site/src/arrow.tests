@@ -1,13 +1,12 @@
 import random
 import ./dolphin { Steering }
 import ./forest { Forest }
+import ./helpers/scenes { ahead, idle_until, left_ms, on_leg, play }
 import ./hints { Guide }
 import ./leg { Leg }
-import ./swim { add_still_fish, forget_fish, idle_until, left_ms, on_leg, play, rush }
+import ./swim { add_still_fish, forget_fish, rush }
 import ./things { Thing }
 import ./vector { Vector, turn_between }
-
-const ahead = Steering { thrust: 1.0 }
 
 // The arrow's whole degrees to her right, and its meters.
 fn reading(swim: Swim) -> (Int, Int)? {

@@ -1,9 +1,6 @@
+import ./helpers/scenes { disc }
 import ./things { Kind }
 import ./vector { Vector, polar }
-
-fn disc(kind: Kind, x: Int, y: Int, radius: Int) -> Thing {
-  Thing { kind, center: Point { x, y }, radius }
-}
 
 fn click(pace: Pace, facing: i32 = 0, number: Size = 0) -> Click {
   Click { number, sent_at: 1000, pace, origin: Point { x: 0, y: 0 }, facing }

@@ -1,8 +1,5 @@
+import ./helpers/scenes { ahead, disc }
 import ./things { Kind }
-
-const ahead = Steering { thrust: 1.0 }
-
-fn disc(kind: Kind, x: F64, y: F64, radius: F64) -> Thing { Thing(kind, Vector { x, y }, radius) }
 
 fn after(seconds: Int, steering: Steering, things: [Thing] = []) -> Dolphin {
   var dolphin = Dolphin(Vector {})
@@ -28,22 +25,18 @@ test "she can turn on the spot, and swim backward" {
 }
 
 test "a trunk stops her if she hits it squarely, and otherwise she slides round it" {
-  expect after(4, ahead, [disc(:trunk, 300.0, 0.0, 40.0)]).position.x.is_near(210.0, 0.1)
-  expect after(4, ahead, [disc(:trunk, 300.0, 40.0, 40.0)]).position.x > 600.0
+  expect after(4, ahead, [disc(:trunk, 300, 0, 40)]).position.x.is_near(210.0, 0.1)
+  expect after(4, ahead, [disc(:trunk, 300, 40, 40)]).position.x > 600.0
 }
 
 test "she fits through a gap only if it's wider than she is" {
-  expect after(5, ahead, [
-    disc(:trunk, 300.0, 85.0, 40.0), disc(:trunk, 300.0, -85.0, 40.0),
-  ]).position.x < 300.0
-  expect after(5, ahead, [
-    disc(:trunk, 300.0, 95.0, 40.0), disc(:trunk, 300.0, -95.0, 40.0),
-  ]).position.x > 900.0
+  expect after(5, ahead, [disc(:trunk, 300, 85, 40), disc(:trunk, 300, -85, 40)]).position.x < 300.0
+  expect after(5, ahead, [disc(:trunk, 300, 95, 40), disc(:trunk, 300, -95, 40)]).position.x > 900.0
 }
 
 test "leaves only slow her" {
   expect 500.0
-    < after(4, ahead, [disc(:leaf, 300.0, 0.0, 60.0)]).position.x
+    < after(4, ahead, [disc(:leaf, 300, 0, 60)]).position.x
     < after(4, ahead).position.x - 50.0
 }
 

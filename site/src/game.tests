@@ -1,9 +1,9 @@
 import test_tabs { becomes_true, css, wait }
-import ./dolphin { Steering }
-import ./helpers/layout { check_fit, check_zoom_buttons }
+import ./helpers/layout { check_end_screen, check_fit }
 import ./helpers/page {
   SilentSpeaker, color_on, continue_at, laptop, open_page, phone, river, strength,
 }
+import ./helpers/scenes { after_one_click }
 import ./sound/mix { Clip }
 import ./sound/synth
 
@@ -40,14 +40,11 @@ test "left alone on a journey, she runs out of strength, rests and may try again
   expect Speaker.play.calls.size == clips and heartbeats() == 20
 
   // The map has what she heard, and nothing leads to the rest.
-  check_fit(tab, ".arrival :is(h1, p, .frame, footer button)")
-  check_zoom_buttons(tab)
+  check_end_screen(tab)
   expect tab.count(css(".frame canvas")) == 1 and tab.count(css("#heard")) == 1
   expect tab.texts(css("header button, footer button")) == ["Back to the title", "Try again"]
   tab.resize(1280, 800)
-  var twin = Swim(42)
-  for ms in [0, 250, 240] { _ = twin.advance(u8(ms), Steering {}, :steady) }
-
+  twin = after_one_click(42)
   for mark in twin.sonar.marks[..5] { expect color_on(tab, "#heard", mark.position()).a > 200 }
 
   tab.click("Try again")

@@ -1,10 +1,7 @@
+import ./helpers/scenes { disc }
 import ./things { Kind }
 
 const east = Ray { origin: Point { x: 0, y: 0 }, dx: 1000, dy: 0 }
-
-fn disc(kind: Kind, x: Int, y: Int, radius: Int) -> Thing {
-  Thing { kind, center: Point { x, y }, radius }
-}
 
 test "a ray stops at the near side of a trunk" {
   expect entry(east, 2000, disc(:trunk, 500, 0, 50)) == 450

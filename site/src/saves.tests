@@ -1,6 +1,6 @@
 import json
 import test_tabs { BoundingBox, BrowserTab, css, wait }
-import ./helpers/layout { check_fit }
+import ./helpers/layout { check_end_screen, check_fit }
 import ./helpers/page {
   continue_at, keep, kept_text, laptop, open_page, phone, strength, touch_screen,
 }
@@ -10,7 +10,6 @@ with test_tabs
 
 const refusal = "This browser won't save the journey."
 const passed_over = "This leg wasn't saved, as the kept journey has changed."
-const end_screen = ".arrival :is(h1, p, [role=tab], .frame, dt, dd, footer button)"
 
 fn offers(tab: BrowserTab) -> List<Text> { tab.texts(css(".start")) }
 fn kept(tab: BrowserTab) -> Kept? { json.try_decode<Kept>(try tab.stored(:local, "journey")) }
@@ -64,7 +63,7 @@ test "a journey outlasts a visit to another forest, a free swim and a change of 
   tab.click("Dive in")
   _ = swim_to_the_river(tab, Swim(7))
   wait(1s)
-  check_fit(tab, end_screen)
+  check_end_screen(tab)
   tab.click("Back to the title")
   tab.click("Begin a journey")
   tab.click("Keep it")
@@ -122,7 +121,7 @@ test "of two tabs, only the one that finishes a leg first saves it" {
   late.click("Swim on")
   expect swim_leg(late, :second, 43).sonar.now < second.sonar.now - 1000
   expect late.is_visible(passed_over)
-  check_fit(late, end_screen)
+  check_end_screen(late)
   late.reload()
   expect offers(late)[0] == "Continue: leg 4 of 5"
   expect times(late) == [50, second.sonar.now / 1000, third.sonar.now / 1000]
@@ -166,7 +165,7 @@ test "if the browser won't save, the journey plays on and the page says so" {
   check_fit(tab, ".hud p, .hud button, .stick, .toast")
   _ = swim_leg(tab, :first, 42)
   expect tab.is_visible(refusal) and not tab.is_visible(passed_over) and kept(tab) is none
-  check_fit(tab, end_screen)
+  check_end_screen(tab)
   tab.click("Next forest")
   expect strength(tab) == "160 s"
   tab.press("escape")

@@ -1,27 +1,10 @@
 import random
 import ./helpers/pilot
+import ./helpers/scenes {
+  ahead, among, first_echoes, from_start, idle_until, left_ms, on_leg, play,
+}
 import ./things { Kind }
 import ./vector { Vector, polar }
-
-const ahead = Steering { thrust: 1.0 }
-
-fn from_start(x: F64, y: F64) -> Vector { forest.start + Vector { x, y } }
-
-fn among(things: List<Thing>, pools: List<Vector> = []) -> Swim {
-  Swim.through(Forest.of(things, pools))
-}
-
-pub fn play(
-  edit swim: Swim,
-  seconds: Int,
-  steering: Steering,
-  pace: Pace = :steady,
-) -> List<Event> {
-  var events = List<Event>()
-  for _ in 0..seconds * 20 { events.append(swim.advance(50, steering, pace)) }
-
-  events
-}
 
 test "a pilot with the keys reaches the river" {
   set_time_limit(120s)
@@ -106,11 +89,6 @@ test "a leaf that lies on her brow doesn't answer, and she hears the trunk ahead
   leaf = Thing(:leaf, from_start(each(13.0, 20.0, 28.0, 43.0), 0.0), 15.0)
   trunk = Thing(:trunk, from_start(300.0, 0.0), 50.0)
   expect first_echoes(among([leaf, trunk])) == first_echoes(among([trunk]))
-}
-
-fn first_echoes(take swim: Swim, pace: Pace = :steady) -> List<Echo> {
-  [:clicked(echoes)] = swim.advance(0, Steering {}, pace) else panic("not one click")
-  echoes
 }
 
 // A model of a ray in plain trigonometry, which shares no geometry with the code. It gives the
@@ -233,18 +211,6 @@ test "however she blunders through a forest, she never clicks from inside wood o
   }
 
   expect swim.journal.bumps.size > 3
-}
-
-pub fn on_leg(leg: Leg, things: List<Thing> = []) -> Swim {
-  Swim.through(Forest.of(things, []), leg: leg)
-}
-
-pub fn left_ms(swim: Swim) -> Int { swim.strength?.left_ms else panic("a free swim") }
-
-pub fn idle_until(edit swim: Swim, ms: Int) {
-  while swim.sonar.now < ms and not swim.is_spent() {
-    _ = swim.advance(u8(min(ms - swim.sonar.now, 100)), Steering {}, :slow)
-  }
 }
 
 // After this, she has a trunk to run into, or a fish at her beak, in the next millisecond.

@@ -3,6 +3,7 @@ import ./clicks { Pace }
 import ./dolphin { Steering, widest_look }
 import ./forest { Seed }
 import ./helpers/page { Device, SilentSpeaker, continue_at, dive, laptop, open_page }
+import ./helpers/scenes { after_one_click, first_echoes }
 import ./sonar { Mark }
 import ./sound/mix { Clip }
 import ./sound/speaker { Speaker }
@@ -21,9 +22,7 @@ fn color_at(tab: BrowserTab, place: Vector) -> TestColor {
 
 test "a knock is drawn where and when it's heard, and trees that weren't heard aren't drawn" {
   set_time_limit(2m)
-  var twin = Swim(1)
-  for ms in [0, 250, 240] { _ = twin.advance(u8(ms), Steering {}, :steady) }
-
+  twin = after_one_click(1)
   knock = twin.sonar.marks.first_where(mark => mark.voice == :knock and 800 < mark.distance < 1100)
     else panic("there's no wood at that distance")
   tab = dive(laptop)
@@ -54,9 +53,7 @@ test "a knock is drawn where and when it's heard, and trees that weren't heard a
 
 test "behind the title, where nothing is heard, nothing is marked" {
   set_time_limit(2m)
-  var twin = Swim(1)
-  for ms in [0, 250, 240] { _ = twin.advance(u8(ms), Steering {}, :steady) }
-
+  twin = after_one_click(1)
   tab = open_page(laptop, frame_rate: 20)
   wait(500ms)
   expect Speaker.play.calls.is_empty() and twin.sonar.marks.size > 10
@@ -231,9 +228,7 @@ test "marks fade steadily, and are almost gone before they vanish" {
 
 test "on leg 4, nothing on the water tells of an echo from beyond the line at 5 m" {
   set_time_limit(3m)
-  var twin = Swim(42)
-  for ms in [0, 250, 240] { _ = twin.advance(u8(ms), Steering {}, :steady) }
-
+  twin = after_one_click(42)
   brow = twin.dolphin.brow()
   near = twin.sonar.marks.filter(mark => mark.distance <= 500)
   far = twin.sonar.marks.filter(mark => 530 < mark.distance < 1100)
@@ -258,13 +253,7 @@ test "on leg 4, nothing on the water tells of an echo from beyond the line at 5 
 
   line = List.filled_by(12, i => color_at(tab, brow + polar(F64(i) * 0.01, 500.0)).a)
   expect line.any(opacity => opacity > 70) == is_murky and line.any(opacity => opacity < 50)
-  expect Speaker.play.calls[0].args.clip == first_clip()
-}
-
-fn first_clip() -> Clip {
-  var free = Swim(42)
-  [:clicked(echoes)] = free.advance(0, Steering {}, :steady) else panic("not one click")
-  mix.click_with(echoes, Orchestra())
+  expect Speaker.play.calls[0].args.clip == mix.click_with(first_echoes(Swim(42)), Orchestra())
 }
 
 test "leg 2 explains the murk, and does again on another try" {

@@ -30,3 +30,10 @@ pub fn check_zoom_buttons(tab: BrowserTab) {
     expect buttons.all(button => is_inside(button, tab.bounding_box(css(frame))))
   }
 }
+
+// On a sideways phone the figures may scroll, and then only their box has to be in view.
+pub fn check_end_screen(tab: BrowserTab, may_scroll: Bool = false) {
+  figures = if may_scroll { "dl" } else { "dt, dd" }
+  check_fit(tab, ".arrival :is(h1, p, [role=tab], .frame, {figures}, footer button)")
+  check_zoom_buttons(tab)
+}

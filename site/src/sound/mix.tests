@@ -1,4 +1,5 @@
 import ../clicks { Click, Pace }
+import ../helpers/scenes { disc }
 import ../things { Kind, Point, Thing }
 
 const here = Point { x: 0, y: 0 }
@@ -6,10 +7,6 @@ const here = Point { x: 0, y: 0 }
 fn clip_of(things: [Thing], pace: Pace = :slow) -> Clip {
   click = Click { number: 0, sent_at: 5000, pace, origin: here, facing: 0 }
   click_with(click.echoes(things), Orchestra())
-}
-
-fn disc(kind: Kind, x: Int, y: Int, radius: Int = 30) -> Thing {
-  Thing { kind, center: Point { x, y }, radius }
 }
 
 // These skip the first 10 ms, which is the click itself.
