@@ -1,8 +1,7 @@
 import test_tabs { becomes_true, css, wait }
 import ./helpers/layout { check_end_screen, check_fit }
-import ./helpers/page {
-  SilentSpeaker, color_on, continue_at, laptop, open_page, phone, river, strength,
-}
+import ./helpers/listener { SilentSpeaker }
+import ./helpers/page { color_on, continue_at, laptop, open_page, phone, strength }
 import ./helpers/scenes { after_one_click }
 import ./sound/mix { Clip }
 import ./sound/synth
@@ -52,25 +51,6 @@ test "left alone on a journey, she runs out of strength, rests and may try again
   expect tab.address() == "/?forest=42" and tab.count(css(".low")) == 0
   wait(2s)
   expect heartbeats() == 20
-}
-
-test "a leg can start over but not change its forest, and a free swim after it has no bar" {
-  set_time_limit(2m)
-  tab = open_page(phone, "/?forest=42")
-  tab.click("Begin a journey")
-  tab.key_down("w")
-  wait(2s)
-  tab.press("escape")
-  expect tab.texts(css("dialog .row button")) == ["Swim on", "Start over", "Back to the title"]
-  check_fit(tab, "dialog :is(h2, p, dl), dialog .row button, .toast")
-  tab.click("Start over")
-  expect strength(tab) == "180 s" and river(tab) == "83 m to the river"
-  tab.press("escape")
-  tab.click("Back to the title")
-  tab.click("Dive in")
-  expect river(tab) == "83 m to the river" and tab.count(css(".gauge, progress")) == 0
-  tab.press("escape")
-  expect tab.is_visible("New forest")
 }
 
 const strength_hint = "A bump costs her 5 s of strength, and a fish restores 15 s."

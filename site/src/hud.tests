@@ -1,7 +1,8 @@
 import test_tabs { BrowserTab, becomes_true, css, wait }
 import ./helpers/layout { check_fit }
+import ./helpers/listener { SilentSpeaker }
 import ./helpers/page {
-  SilentSpeaker, continue_at, dive, keep, laptop, open_page, phone, river, strength, touch_screen,
+  continue_at, dive, keep, laptop, open_page, phone, river, strength, touch_screen,
 }
 import ./sound/speaker { Speaker }
 
@@ -175,4 +176,13 @@ test "a hint takes no finger from her head" {
   tab.finger_down(css("main"), hint.x + 10.0, hint.y + 10.0)
   wait(1s)
   expect (Speaker.place_river.calls.last()?.args.side else 0.0) > 0.1
+}
+
+test "the first hint shows as she dives, and swimming blindly ahead ends in a bump" {
+  set_time_limit(2m)
+  tab = dive(laptop)
+  expect tab.has_text(css(".toast"), "Swing her head") and tab.count(css(".bumping")) == 0
+  tab.key_down("w")
+  wait(7s)
+  expect tab.count(css(".bumping")) == 1
 }

@@ -1,5 +1,5 @@
 import test_tabs { BrowserTab, css, wait }
-import ./helpers/page { dive, keep, laptop, open_page, phone, river, tap_with_other_thumb }
+import ./helpers/page { dive, keep, open_page, phone, river, tap_with_other_thumb }
 
 with test_tabs
 
@@ -125,19 +125,5 @@ test "a finger that's left on a button doesn't press it through a question" {
   tap_with_other_thumb(tab, "Begin a journey")
   tab.finger_up()
   tab.tap("Keep it")
-  expect tab.is_visible("Dive in")
-}
-
-// These two have the real speaker. A reload pauses her, and a page that's unloading can't call a
-// test's fake.
-test "random presses don't break the page" {
-  set_time_limit(3m)
-  dive(laptop).run_random_steps(25)
-}
-
-test "a reload in the middle of a swim goes back to the title" {
-  tab = dive(laptop)
-  wait(1s)
-  tab.reload()
   expect tab.is_visible("Dive in")
 }

@@ -1,9 +1,7 @@
 import json
-import test_tabs { BoundingBox, BrowserTab, css, wait }
-import ./helpers/layout { check_end_screen, check_fit }
-import ./helpers/page {
-  continue_at, keep, kept_text, laptop, open_page, phone, strength, touch_screen,
-}
+import test_tabs { BrowserTab, css, wait }
+import ./helpers/layout { check_end_screen, check_fit, check_title }
+import ./helpers/page { continue_at, keep, kept_text, laptop, offers, open_page, phone, strength }
 import ./helpers/player { swim_leg, swim_to_the_river }
 
 with test_tabs
@@ -11,41 +9,11 @@ with test_tabs
 const refusal = "This browser won't save the journey."
 const passed_over = "This leg wasn't saved, as the kept journey has changed."
 
-fn offers(tab: BrowserTab) -> List<Text> { tab.texts(css(".start")) }
 fn kept(tab: BrowserTab) -> Kept? { json.try_decode<Kept>(try tab.stored(:local, "journey")) }
 
 fn times(tab: BrowserTab) -> List<Int> {
   found = kept(tab)?.journey else panic("no journey is kept")
   found.times.map(time => Int(time))
-}
-
-const her_upright = BoundingBox { x: 165.0, y: 440.0, width: 60.0, height: 105.0 }
-
-fn check_title(tab: BrowserTab, dolphin: BoundingBox = her_upright) {
-  parts = ".title :is(h1, p, button, .row > small)"
-  check_fit(tab, parts)
-  expect tab.bounding_boxes(css(parts)).all(box => not box.overlaps(dolphin))
-}
-
-test "on a phone held sideways, the title opens with all of it in view, and clear of her" {
-  set_time_limit(2m)
-  (width, height) = each((760, 390), (667, 331))
-  tab = open_page(touch_screen(width, height), "/?forest=7")
-  keep(tab, 1, [50])
-  tab.reload()
-  wait(1s)
-  expect offers(tab) == ["Continue: leg 2 of 5", "Dive in", "Begin a journey"]
-
-  // The title slides the water to the right, and her neck is drawn in the middle of that.
-  neck = (F64(width) * 0.5, F64(height) * 0.75)
-  expect tab.color_at(css("#water"), neck.0, neck.1).a == 255
-  x = tab.bounding_box(css("#water")).x + neck.0
-  check_title(tab, dolphin: BoundingBox {
-    x: x - 20.0,
-    y: neck.1 - 20.0,
-    width: 40.0,
-    height: 65.0,
-  })
 }
 
 test "a journey outlasts a visit to another forest, a free swim and a change of mind" {

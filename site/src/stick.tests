@@ -1,7 +1,6 @@
 import test_tabs { BrowserTab, css, wait }
-import ./helpers/page {
-  SilentSpeaker, dive, open_page, phone, river, strength, tap_with_other_thumb,
-}
+import ./helpers/listener { SilentSpeaker }
+import ./helpers/page { dive, open_page, phone, river, strength, tap_with_other_thumb }
 import ./helpers/player { swim_leg }
 import ./sound/speaker { Speaker }
 

@@ -1,10 +1,10 @@
-import test_tabs { BrowserTab, TestColor, css, wait }
+import test_tabs { css, wait }
 import ./clicks { Pace }
-import ./dolphin { Steering, widest_look }
 import ./forest { Seed }
-import ./helpers/page { Device, SilentSpeaker, continue_at, dive, laptop, open_page }
+import ./helpers/listener { SilentSpeaker }
+import ./helpers/page { continue_at, dive, laptop, open_page }
+import ./helpers/pixels { Twins, color_at_start }
 import ./helpers/scenes { after_one_click, first_echoes }
-import ./sonar { Mark }
 import ./sound/mix { Clip }
 import ./sound/speaker { Speaker }
 import ./sound/synth { Orchestra }
@@ -14,12 +14,6 @@ import ./vector { polar }
 
 with test_tabs, Speaker = SilentSpeaker {}
 
-// At the start she's drawn at (640, 600), facing up the screen, whose top is 13.4 meters away.
-fn color_at(tab: BrowserTab, place: Vector) -> TestColor {
-  offset = (place - forest.start) * (600.0 / 1340.0)
-  tab.color_at(css("#water"), 640.0 + offset.y, 600.0 - offset.x)
-}
-
 test "a knock is drawn where and when it's heard, and trees that weren't heard aren't drawn" {
   set_time_limit(2m)
   twin = after_one_click(1)
@@ -27,9 +21,9 @@ test "a knock is drawn where and when it's heard, and trees that weren't heard a
     else panic("there's no wood at that distance")
   tab = dive(laptop)
   wait(300ms)
-  expect color_at(tab, knock.position()).a < 60
+  expect color_at_start(tab, knock.position()).a < 60
   wait(150ms)
-  amber = color_at(tab, knock.position())
+  amber = color_at_start(tab, knock.position())
   expect amber.a > 150 and amber.r > amber.g > amber.b
 
   unheard = twin.forest.things.filter(thing => {
@@ -42,102 +36,14 @@ test "a knock is drawn where and when it's heard, and trees that weren't heard a
   expect unheard.size > 10
   for tree in unheard {
     center = tree.center.vector()
-    expect color_at(tab, center + (forest.start - center).with_length(F64(tree.radius))).a < 60
+    expect color_at_start(tab, center + (forest.start - center).with_length(F64(tree.radius))).a
+      < 60
   }
 
   // After the click itself, the clip is silent until the nearest surface answers.
   nearest = twin.sonar.marks.map(mark => mark.distance).min() else 0
   silence = Speaker.play.calls[0].args.clip.left[320..].find_where(sample => sample != 0.0) else 0
   expect 10 + silence / 32 == nearest * 40 / 100
-}
-
-test "behind the title, where nothing is heard, nothing is marked" {
-  set_time_limit(2m)
-  twin = after_one_click(1)
-  tab = open_page(laptop, frame_rate: 20)
-  wait(500ms)
-  expect Speaker.play.calls.is_empty() and twin.sonar.marks.size > 10
-  for mark in twin.sonar.marks { expect color_at(tab, mark.position()).a < 60 }
-
-  // She's still there, and looks from side to side.
-  expect color_at(tab, forest.start).a == 255
-  (left, right) = (forest.start + polar(-1.0, 500.0), forest.start + polar(1.0, 500.0))
-  expect color_at(tab, right).a > color_at(tab, left).a
-  wait(3s)
-  expect color_at(tab, right).a < color_at(tab, left).a
-}
-
-test "her marks don't follow her back to the title" {
-  set_time_limit(2m)
-  var twins = Twins(1)
-  twins.hold([], 1000)
-  place = twins.lone_mark(:knock, _ => true).position()
-  expect twins.color_at(place).a > 150
-  twins.tab.press("escape")
-  twins.tab.click("Back to the title")
-  expect twins.color_at(place).a < 60
-}
-
-// The page, and a twin of its swim that's steered the same way, which says what she has heard.
-data Twins { tab: BrowserTab, twin: Swim, pace: Pace }
-
-fn Twins.new(seed: Seed, pace: Pace = :steady, pixel_ratio: F64 = 1.0) -> Twins {
-  tab = dive(Device { ..laptop, pixel_ratio }, seed: seed)
-  tab.click(pace.label)
-  var twin = Swim(seed)
-  _ = twin.advance(0, Steering {}, :steady)
-  Twins { tab, twin, pace }
-}
-
-fn Twins.hold(edit self, keys: [Str], ms: Int) {
-  steering = Steering {
-    thrust: if keys.has("w") { 1.0 } else { 0.0 },
-    turn: if keys.has("d") { 1.0 } else if keys.has("a") { -1.0 } else { 0.0 },
-    look: if keys.has("e") { widest_look * 0.75 } else { 0.0 },
-  }
-
-  for key in keys { @tab.key_down(key) }
-  wait(Duration.from_ms(ms))
-  for key in keys { @tab.key_up(key) }
-  for _ in 0..ms / 50 { _ = @twin.advance(50, steering, @pace) }
-}
-
-// Once the view has settled, her neck is at (640, 600), with her body facing up the screen.
-fn Twins.pixel_of(self, place: Vector) -> Vector {
-  span = match @pace {
-    :slow => 1880.0
-    :steady => 1340.0
-    :quick => 890.0
-    :buzz => 620.0
-  }
-
-  offset = place - @twin.dolphin.position
-  (turn, length) = (offset.angle() - @twin.dolphin.heading, offset.length() * 600.0 / span)
-  Vector { x: 640.0 + length * turn.sin(), y: 600.0 - length * turn.cos() }
-}
-
-fn Twins.color_at(self, place: Vector) -> TestColor {
-  pixel = @pixel_of(place)
-  @tab.color_at(css("#water"), pixel.x, pixel.y)
-}
-
-fn Twins.shows(self, place: Vector) -> Bool {
-  pixel = @pixel_of(place)
-  0.0 < pixel.x < 1279.0 and 0.0 < pixel.y < 799.0
-}
-
-// The farthest mark with this voice that has no other voice's mark close by.
-fn Twins.lone_mark(self, voice: Voice, is_wanted: fn(Mark) -> Bool) -> Mark {
-  marks = @twin.sonar.marks
-  marks
-      .filter(mark => mark.voice == voice and is_wanted(mark) and @shows(mark.position()))
-      .filter(
-        mark => marks.all(
-          other => other.voice == voice or other.position().distance_to(mark.position()) > 40.0
-        )
-      )
-      .max_by(mark => mark.distance)
-    else panic("she hasn't heard a lone {voice.name}")
 }
 
 test "after she has swum and turned, marks are drawn where they were heard, and nowhere else" {
@@ -237,21 +143,21 @@ test "on leg 4, nothing on the water tells of an echo from beyond the line at 5 
   tab = open_page(laptop, "/?forest=42", frame_rate: 20)
   if is_murky { continue_at(tab, :fourth, first: 39) } else { tab.press_in("Dive in", "enter") }
   wait(450ms)
-  for mark in near { expect color_at(tab, mark.position()).a > 100 }
+  for mark in near { expect color_at_start(tab, mark.position()).a > 100 }
   for mark in far[..10] {
     if not is_murky {
-      expect color_at(tab, mark.position()).a > 100
+      expect color_at_start(tab, mark.position()).a > 100
       continue
     }
 
     // Neither a mark nor a shadow in the wave sets its side of the beam apart from the other.
     for place in [mark.position(), brow + (mark.position() - brow).with_length(1080.0)] {
       mirrored = Vector { x: place.x, y: 2.0 * brow.y - place.y }
-      expect (color_at(tab, place).a - color_at(tab, mirrored).a).abs() <= 2
+      expect (color_at_start(tab, place).a - color_at_start(tab, mirrored).a).abs() <= 2
     }
   }
 
-  line = List.filled_by(12, i => color_at(tab, brow + polar(F64(i) * 0.01, 500.0)).a)
+  line = List.filled_by(12, i => color_at_start(tab, brow + polar(F64(i) * 0.01, 500.0)).a)
   expect line.any(opacity => opacity > 70) == is_murky and line.any(opacity => opacity < 50)
   expect Speaker.play.calls[0].args.clip == mix.click_with(first_echoes(Swim(42)), Orchestra())
 }

@@ -37,3 +37,11 @@ pub fn check_end_screen(tab: BrowserTab, may_scroll: Bool = false) {
   check_fit(tab, ".arrival :is(h1, p, [role=tab], .frame, {figures}, footer button)")
   check_zoom_buttons(tab)
 }
+
+const her_upright = BoundingBox { x: 165.0, y: 440.0, width: 60.0, height: 105.0 }
+
+pub fn check_title(tab: BrowserTab, dolphin: BoundingBox = her_upright) {
+  parts = ".title :is(h1, p, button, .row > small)"
+  check_fit(tab, parts)
+  expect tab.bounding_boxes(css(parts)).all(box => not box.overlaps(dolphin))
+}

@@ -2,8 +2,6 @@
 import test_tabs { BrowserTab, TestColor, css, open_blank_tab, wait }
 import ../forest { Seed }
 import ../leg { Leg }
-import ../sound/mix { Clip }
-import ../sound/speaker { Speaker }
 import ../vector { Vector }
 
 pub data Device { width: Int, height: Int, has_touch: Bool, pixel_ratio: F64 = 1.0 }
@@ -67,13 +65,4 @@ pub fn color_on(tab: BrowserTab, layer: Str, place: Vector) -> TestColor {
   tab.color_at(css(layer), (place.x + 50.0) * scale, (place.y + 50.0) * scale)
 }
 
-pub data SilentSpeaker {}
-
-pub SilentSpeaker is Speaker {
-  fn turn_on(self) {}
-  fn play(self, _clip: Clip) {}
-  fn hold(self) {}
-  fn drop_clips(self) {}
-  fn set_muted(self, _is_muted: Bool) {}
-  fn place_river(self, _level: F64, _side: F64) {}
-}
+pub fn offers(tab: BrowserTab) -> List<Text> { tab.texts(css(".start")) }
