@@ -1,9 +1,7 @@
 import test_tabs { BrowserTab, becomes_true, css, wait }
 import ./forest { Forest }
 import ./helpers/layout { check_end_screen, check_zoom_buttons, phones }
-import ./helpers/page {
-  color_on, continue_at, dive, laptop, open_page, phone, river, strength, touch_screen,
-}
+import ./helpers/page { color_on, continue_at, dive, laptop, open_page, phone, river, strength, touch_screen }
 import ./helpers/player { swim_leg, swim_to_the_river }
 import ./leg { Leg }
 import ./swim { Swim }

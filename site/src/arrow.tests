@@ -1,9 +1,14 @@
 import random
+import test_tabs { BrowserTab, css, wait }
 import ./dolphin { Steering }
 import ./forest { Forest }
+import ./helpers/layout { check_fit }
+import ./helpers/listener { SilentSpeaker }
+import ./helpers/page { continue_at, open_page, phone, strength }
 import ./helpers/scenes { ahead, idle_until, left_ms, on_leg, play }
-import ./hints { Guide }
+import ./hints/guide as hints { Guide }
 import ./leg { Leg }
+import ./sound/speaker { Speaker }
 import ./swim { add_still_fish, forget_fish, rush }
 import ./things { Thing }
 import ./vector { Vector, turn_between }
@@ -203,4 +208,97 @@ test "what she remembers of the fish changes nothing else in a swim" {
 
   forget_fish(edit swim)
   expect swim == forgetful and arrows > 10
+}
+
+// The arrow's degrees clockwise from the top of the screen, and the meters in its words.
+fn shown_reading(tab: BrowserTab) -> (Int, Int)? {
+  words = try tab.texts(css(".fish-arrow")).first()
+  style = tab.attribute(css(".needle"), "style") else panic("the arrow isn't turned")
+  degrees = style.cut(':').1?.trim().cut('d').0.to_int() else panic("no angle in {style}")
+  meters = words.strip_prefix("Fish ")?.strip_suffix(" m")?.to_int() else panic("it says {words}")
+  some((degrees, meters))
+}
+
+fn check_ahead_and_right(tab: BrowserTab) {
+  expect shown_reading(tab) is some((degrees, meters)) and 10 <= degrees <= 45 and 7 <= meters <= 11
+}
+
+// Only she is painted solid, so none of her may reach the arrow's left edge.
+fn check_beside_her(tab: BrowserTab, neck_x: F64, neck_y: F64) {
+  check_fit(tab, ".fish-arrow, .hud p, .hud button, .stick")
+  box = tab.bounding_box(css(".fish-arrow"))
+  expect tab.color_at(css("#water"), neck_x, neck_y).a == 255
+  expect neck_x < box.x < neck_x + 90.0 and box.y < neck_y < box.y + box.height
+  for y in 0..=10 {
+    expect tab.color_at(css("#water"), box.x, box.y + box.height * F64(y) / 10.0).a < 200
+  }
+}
+
+test "the arrow shows beside her for her last 20 s, and not on the map or the next try"
+    with test_tabs, Speaker = SilentSpeaker {} {
+  set_time_limit(10m)
+  tab = open_page(phone)
+  tab.click("Begin a journey")
+  wait(159_900ms)
+  expect strength(tab) == "21 s" and shown_reading(tab) is none
+  wait(100ms)
+  for seconds in reverse 1..=20 {
+    expect strength(tab) == "{seconds} s"
+    check_ahead_and_right(tab)
+    if seconds == 20 {
+      check_beside_her(tab, 195.0, 471.2)
+      tab.resize(760, 390)
+    }
+
+    if seconds == 19 { check_beside_her(tab, 380.0, 292.5) }
+    wait(1s)
+  }
+
+  expect tab.is_visible("Her strength ran out 83 m from the river.") and shown_reading(tab) is none
+  wait(1s)
+  tab.click("Try again")
+  wait(1s)
+  expect strength(tab) == "179 s" and shown_reading(tab) is none
+}
+
+test "on leg 5 and muted, the arrow stands still in a pause, and swings left as she turns right"
+    with test_tabs, Speaker = SilentSpeaker {} {
+  set_time_limit(10m)
+  tab = open_page(phone)
+  continue_at(tab, :fifth, first: 42)
+  tab.press("m")
+  wait(79_900ms)
+  expect tab.address() == "/?forest=46" and shown_reading(tab) is none
+  wait(100ms)
+  check_ahead_and_right(tab)
+  (before, place) = (shown_reading(tab), tab.bounding_box(css(".fish-arrow")))
+  tab.press("escape")
+  wait(1m)
+  expect shown_reading(tab) == before and tab.bounding_box(css(".fish-arrow")) == place
+  tab.click("Swim on")
+
+  // A buzz doesn't reach the fish, so the arrow keeps to one place. Half a second turns her 54°.
+  tab.press("4")
+  wait(1s)
+  (degrees, meters) = shown_reading(tab) else panic("no arrow")
+  tab.key_down("d")
+  wait(500ms)
+  tab.key_up("d")
+  wait(3s)
+  expect shown_reading(tab) is some((turned, after))
+    and degrees - turned is 54 | 55
+    and after == meters
+
+  // She's at her largest now, and the words are still level.
+  check_beside_her(tab, 195.0, 471.2)
+  expect tab.bounding_box(css(".fish-arrow")).height.is_near(place.height, 0.01)
+}
+
+const hud_style: [u8] = embed "hud.css"
+const title_style: [u8] = embed "title.css"
+
+test "the arrow has the color that the title teaches for a fish" {
+  (_, some(rule)) = hud_style.cut_bytes(".fish-arrow \{") else panic("the arrow has no style")
+  expect rule.cut('}').0.contains(" color: #7fd8ff;")
+  expect title_style.contains(".chirp \{ color: #7fd8ff; }")
 }

@@ -5,7 +5,7 @@ import widgets/toasts
 import ./camera { Camera, Screen }
 import ./clicks { Pace }
 import ./forest { Forest, Seed }
-import ./hints { Guide, Hint, hint_ms }
+import ./hints/guide as hints { Guide, Hint, hint_ms }
 import ./input
 import ./journey { Journey }
 import ./saves

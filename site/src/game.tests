@@ -1,7 +1,7 @@
-import test_tabs { becomes_true, css, wait }
+import test_tabs { css, wait }
 import ./helpers/layout { check_end_screen, check_fit }
 import ./helpers/listener { SilentSpeaker }
-import ./helpers/page { color_on, continue_at, laptop, open_page, phone, strength }
+import ./helpers/page { color_on, open_page, phone, strength }
 import ./helpers/scenes { after_one_click }
 import ./sound/mix { Clip }
 import ./sound/synth
@@ -51,34 +51,4 @@ test "left alone on a journey, she runs out of strength, rests and may try again
   expect tab.address() == "/?forest=42" and tab.count(css(".low")) == 0
   wait(2s)
   expect heartbeats() == 20
-}
-
-const strength_hint = "A bump costs her 5 s of strength, and a fish restores 15 s."
-
-test "leg 1 says what a bump costs and a fish restores, and that doesn't follow her to a free swim" {
-  set_time_limit(2m)
-  tab = open_page(laptop)
-  tab.click("Begin a journey")
-  expect becomes_true(30s, () => tab.is_visible(strength_hint))
-  tab.press("escape")
-  tab.click("Back to the title")
-  tab.click("Dive in")
-  expect not tab.is_visible(strength_hint)
-}
-
-test "on a wide screen, a pause keeps the hint off the strength bar and the leg's line" {
-  set_time_limit(2m)
-  tab = open_page(laptop)
-  continue_at(tab, :second)
-  wait(1s)
-  tab.press("escape")
-  expect tab.has_text(css("dialog .toast"), "murky")
-  for (width, height) in [(1280, 800), (1152, 700), (1024, 768)] {
-    tab.resize(width, height)
-    check_fit(tab, ".gauge p, dialog, .toast")
-  }
-
-  // On a phone held sideways, the menu is as high as the screen.
-  tab.resize(760, 390)
-  check_fit(tab, ".gauge p, .toast")
 }

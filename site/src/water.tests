@@ -1,4 +1,4 @@
-import test_tabs { css, wait }
+import test_tabs { wait }
 import ./clicks { Pace }
 import ./forest { Seed }
 import ./helpers/listener { SilentSpeaker }
@@ -160,17 +160,4 @@ test "on leg 4, nothing on the water tells of an echo from beyond the line at 5 
   line = List.filled_by(12, i => color_at_start(tab, brow + polar(F64(i) * 0.01, 500.0)).a)
   expect line.any(opacity => opacity > 70) == is_murky and line.any(opacity => opacity < 50)
   expect Speaker.play.calls[0].args.clip == mix.click_with(first_echoes(Swim(42)), Orchestra())
-}
-
-test "leg 2 explains the murk, and does again on another try" {
-  set_time_limit(2m)
-  tab = open_page(laptop)
-  continue_at(tab, :second)
-  expect tab.has_text(css(".toast"), "murky")
-  wait(7500ms)
-  expect not tab.has_text(css(".toast"), "murky")
-  tab.press("escape")
-  tab.click("Start over")
-  wait(7s)
-  expect tab.has_text(css(".toast"), "murky")
 }

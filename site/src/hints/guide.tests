@@ -1,8 +1,8 @@
-import ./dolphin { Steering }
-import ./forest { Forest }
-import ./leg { Leg, bump_ms, fish_ms }
-import ./things { Thing }
-import ./vector { Vector }
+import ../dolphin { Steering }
+import ../forest { Forest }
+import ../leg { Leg, bump_ms, fish_ms }
+import ../things { Thing }
+import ../vector { Vector }
 
 test "hints come once, one at a time, and don't give away a fish that she hasn't heard" {
   leaf = Thing(:leaf, forest.start + Vector { x: 300.0 }, 15.0)

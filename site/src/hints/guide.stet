@@ -1,7 +1,7 @@
 // Advice that's given once, when it first becomes useful. It only goes by what she has heard or
 // felt.
-import ./swim { Swim }
-import ./things { Voice }
+import ../swim { Swim }
+import ../things { Voice }
 
 // This is also how long a hint shows, so that there's only one at a time.
 pub const hint_ms = 7000
