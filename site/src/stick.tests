@@ -1,7 +1,7 @@
-import test_tabs { BrowserTab, css, wait }
+import test_tabs { css, wait }
+import ./helpers/fingers { rest_a_finger, resting_places, tap_with_other_thumb }
 import ./helpers/listener { SilentSpeaker }
-import ./helpers/page { dive, open_page, phone, river, strength, tap_with_other_thumb }
-import ./helpers/player { swim_leg }
+import ./helpers/page { dive, open_page, phone, river }
 import ./sound/speaker { Speaker }
 
 with test_tabs, Speaker = SilentSpeaker {}
@@ -31,74 +31,64 @@ test "as she turns right, the compass swings left" {
   expect (tab.attribute(css(".compass"), "style") else "").contains("-54deg")
 }
 
-test "the other thumb can change her pace while the stick is held" {
-  tab = dive(phone)
-  tab.finger_down(css(".stick"), 66.0, 10.0)
-  tap_with_other_thumb(tab, "Quick")
-  expect tab.texts(css(".paces [aria-pressed=true] b")) == ["Quick"]
-}
-
-// What the page shows after each button of the swim is pressed in turn.
-fn screens_after(tab: BrowserTab, press: fn(Str)) -> List<Text> {
-  labels = ["Slow", "Quick", "Buzz", "Steady", "Mute", "Pause"]
-  expect tab.count(css(".hud button")) == labels.size
-  var screens = List<Text>()
-  for label in labels {
-    press(label)
-    screens.push(tab.screen())
-  }
-
-  screens
-}
-
-test "a tap on any button does what one click does, wherever the other thumb is" {
-  set_time_limit(2m)
-  with_mouse = dive(phone)
-  clicked = screens_after(with_mouse, label => with_mouse.click(label))
-  with_mouse.close()
-  expect Set.of(clicked).size == clicked.size
-
-  tab = dive(phone)
-  if each(none, some(".stick"), some("#water")) is some(held) {
-    tab.finger_down(css(held), 66.0, 30.0)
-  }
-
-  expect screens_after(tab, label => tap_with_other_thumb(tab, label)) == clicked
-}
-
-test "with a thumb on the stick, each button of the pause menu answers one tap" {
-  set_time_limit(2m)
-  label = each("Swim on", "Start over", "New forest", "Back to the title")
-  tab = dive(phone)
-  tab.finger_down(css(".stick"), 66.0, 10.0)
-  wait(1s)
-  tap_with_other_thumb(tab, "Pause")
-  tap_with_other_thumb(tab, label)
-  expect not tab.is_visible("Coming up for air")
-  expect (tab.address() == "/?forest=1") == (label != "New forest")
-  if label == "Back to the title" { tap_with_other_thumb(tab, "Dive in") }
-  expect (river(tab) == "82 m to the river") == (label == "Swim on")
-  clicks = Speaker.play.calls.size
-  wait(1s)
-  expect Speaker.play.calls.size == clicks + 2
-}
-
-test "after a leg that ends with a thumb on the stick, the next forest takes one tap" {
-  set_time_limit(5m)
-  tab = open_page(phone)
-  tab.tap("Begin a journey")
-  tab.finger_down(css(".stick"), 66.0, 66.0)
-  _ = swim_leg(tab, :first, 1)
-  wait(1s)
-  tap_with_other_thumb(tab, "Next forest")
-  expect tab.address() == "/?forest=2" and strength(tab) == "160 s"
-}
-
 test "a second finger that brushes the stick doesn't stop her" {
   tab = dive(phone)
   tab.finger_down(css(".stick"), 66.0, 10.0)
   tab.finger_down(css(".stick"), 66.0, 110.0, finger: 2)
   tab.finger_up(finger: 2)
+  wait(1s)
+  expect river(tab) == "82 m to the river"
+}
+
+test "wherever another finger comes or goes, the stick swims her" {
+  set_time_limit(3m)
+  (place, slides) = (resting_places[each(0..resting_places.size)], each(false, true))
+  (is_first, lifts) = (each(true, false), each(true, false))
+
+  // While two fingers are on the stick, it can only follow one.
+  if place == resting_places[0] and is_first and not lifts { return }
+  tab = open_page(phone)
+  tab.tap("Begin a journey")
+  if is_first { rest_a_finger(tab, place, slides) }
+  tab.finger_down(css(".stick"), 66.0, 56.0, finger: 2)
+  if not is_first { rest_a_finger(tab, place, slides) }
+  tab.finger_move(css(".stick"), 66.0, 10.0, finger: 2)
+  if lifts { tab.finger_up() }
+  wait(1s)
+  expect river(tab) == "82 m to the river"
+  tab.finger_up(finger: 2)
+  if not lifts { tab.finger_up() }
+  wait(3s)
+  expect river(tab) == "81 m to the river"
+}
+
+test "a finger that's left over from the title or the pause menu doesn't stop the stick" {
+  set_time_limit(3m)
+  (is_paused, place) = (each(true, false), each((86.0, 674.0), (195.0, 380.0)))
+  tab = open_page(phone)
+  if is_paused {
+    tab.tap("Dive in")
+    tab.tap("Pause")
+  }
+
+  rest_a_finger(tab, place, each(false, true))
+  tap_with_other_thumb(tab, if is_paused { "Swim on" } else { "Dive in" })
+  tab.finger_down(css(".stick"), 66.0, 56.0, finger: 2)
+  tab.finger_move(css(".stick"), 66.0, 10.0, finger: 2)
+  wait(1s)
+  expect river(tab) == "82 m to the river"
+}
+
+test "a thumb that's held or lifted during a pause leaves the stick working" {
+  set_time_limit(2m)
+  tab = dive(phone, frame_rate: 10)
+  tab.finger_down(css(".stick"), 66.0, 66.0)
+  tap_with_other_thumb(tab, "Pause")
+  lifts = each(true, false)
+  if lifts { tab.finger_up() }
+  tap_with_other_thumb(tab, "Swim on")
+  if lifts { tab.finger_down(css(".stick"), 66.0, 66.0) }
+  tab.finger_move(css(".stick"), 66.0, 10.0)
   wait(1s)
   expect river(tab) == "82 m to the river"
 }

@@ -50,12 +50,6 @@ pub fn continue_at(tab: BrowserTab, leg: Leg, first: Seed = 1) {
   tab.press_in("Continue: leg {leg.number} of 5", "enter")
 }
 
-// A browser doesn't make a click of a tap while another finger is down.
-pub fn tap_with_other_thumb(tab: BrowserTab, label: Str) {
-  tab.finger_down(label, 15.0, 15.0, finger: 2)
-  tab.finger_up(finger: 2)
-}
-
 pub fn strength(tab: BrowserTab) -> Text { tab.texts(css(".strength b")).join("") }
 pub fn river(tab: BrowserTab) -> Text { tab.texts(css(".river")).join("") }
 

@@ -4,7 +4,7 @@ import ../dolphin { Steering }
 import ../forest { Forest, Seed }
 import ../leg { Leg }
 import ../swim { Swim }
-import ./page { strength }
+import ./page { continue_at, strength }
 import ./pilot
 
 fn keys_for(steering: Steering) -> List<Text> {
@@ -84,4 +84,28 @@ pub fn swim_leg(tab: BrowserTab, leg: Leg, seed: Seed, idle_ms: Int = 0) -> Swim
   // An end screen takes no press in its first second.
   wait(1s)
   arrived
+}
+
+pub type EndScreen = free_swim | leg_one | leg_five | rest
+
+// This returns in the very frame that the end screen opens.
+pub fn reach(tab: BrowserTab, ending: EndScreen) {
+  match ending {
+    :free_swim => {
+      tab.click("Dive in")
+      _ = swim_to_the_river(tab, Swim(1))
+    }
+    :leg_one => {
+      tab.click("Begin a journey")
+      _ = swim_to_the_river(tab, Swim.through(Forest(1), leg: :first))
+    }
+    :leg_five => {
+      continue_at(tab, :fifth)
+      _ = swim_to_the_river(tab, Swim.through(Forest(5), leg: :fifth))
+    }
+    :rest => {
+      continue_at(tab, :fifth)
+      wait(100s)
+    }
+  }
 }
