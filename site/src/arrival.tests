@@ -1,7 +1,8 @@
 import test_tabs { BrowserTab, css, wait }
-import ./forest { Forest }
 import ./helpers/layout { check_end_screen, check_zoom_buttons, phones }
-import ./helpers/page { color_on, dive, laptop, open_page, phone, river, touch_screen }
+import ./helpers/page {
+  color_on, dive, figures, keep, laptop, open_page, phone, river, touch_screen,
+}
 import ./helpers/player { EndScreen, reach, swim_leg, swim_to_the_river }
 import ./leg { Leg }
 import ./swim { Swim }
@@ -19,7 +20,7 @@ fn check_route(tab: BrowserTab, twin: Swim) {
 fn check_figures(tab: BrowserTab, twin: Swim) {
   trunks = twin.forest.things.filter(thing => thing.kind == :trunk)
   expect 83.0 < twin.journal.meters_swum() < 2.7 * F64(twin.sonar.now) / 1000.0
-  expect tab.texts(css("dl > div")) == [
+  expect figures(tab) == [
     "Time 0:{twin.sonar.now / 1000}",
     "Clicks {twin.sonar.now / 500 + 1}",
     "Trees heard {twin.journal.trees_heard.size} of {trunks.size}",
@@ -78,26 +79,36 @@ test "a whole journey leads from forest to forest, and ends with its times" {
   set_time_limit(15m)
   tab = open_page(phone, "/?forest=99998")
   tab.click("Begin a journey")
-  var figures = List<Text>(), total = 0
+  var expected = List<Text>(), total = 0
   for i, seed in [99_998, 99_999, 1, 2, 3] {
     seconds = swim_leg(tab, Leg.all[i], seed).sonar.now / 1000
-    figures.push("Leg {i + 1} 0:{seconds}")
+    expected.push("Leg {i + 1} 0:{seconds}")
     total += seconds
     check_end_screen(tab)
     expect tab.is_visible(css("#forest"))
     if i == 4 { break }
-    expect tab.texts(css("dl > div"))[0] == "Time 0:{seconds}"
+    expect figures(tab)[0] == "Time 0:{seconds}"
     expect tab.texts(css("footer button"))
       == ["Back to the title", "Share this forest", "Next forest"]
     tab.click("Next forest")
   }
 
   for label in ["Total", "Best"] {
-    figures.push("{label} {total / 60}:{(total % 60).zero_pad(2)}")
+    expected.push("{label} {total / 60}:{(total % 60).zero_pad(2)}")
   }
 
-  expect tab.texts(css("dl > div")) == figures
+  expect figures(tab) == expected
   expect tab.texts(css("footer button")) == ["Back to the title"]
+}
+
+test "if she reaches the river in the very frame that her strength runs out, she has arrived" {
+  set_time_limit(5m)
+  tab = open_page(phone)
+  keep(tab, 1, [61, 70, 55, 80])
+  tab.click("Continue: leg 5 of 5")
+  expect swim_leg(tab, :fifth, 5, idle_ms: 61_500).is_spent()
+  expect tab.texts(css("h1")) == ["Her journey is over"]
+  expect figures(tab)[4..] == ["Leg 5 1:40", "Total 6:06", "Best 6:06"]
 }
 
 test "on a sideways phone, leg 1 ends with the next forest in view" {

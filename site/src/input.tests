@@ -1,7 +1,7 @@
 // The keys and the pointer, during a swim.
 import test_tabs { css, wait }
 import ./helpers/listener { SilentSpeaker, clips_in, river_side }
-import ./helpers/page { dive, laptop, river }
+import ./helpers/page { chosen_pace, dive, laptop, river }
 import ./sound/speaker { Speaker }
 
 with test_tabs, Speaker = SilentSpeaker {}
@@ -94,17 +94,16 @@ test "her head goes by the pointer or the keys, whichever turned it last" {
 test "the pace follows its keys and buttons, and Space buzzes only while it's held" {
   set_time_limit(2m)
   tab = dive(laptop)
-  chosen = css(".paces [aria-pressed=true] b")
   tab.press("1")
   wait(1s)
-  expect tab.texts(chosen) == ["Slow"] and clips_in(1500ms) == 2
+  expect chosen_pace(tab) == ["Slow"] and clips_in(1500ms) == 2
   tab.click("Quick")
   wait(1s)
-  expect tab.texts(chosen) == ["Quick"] and clips_in(1500ms) == 5
+  expect chosen_pace(tab) == ["Quick"] and clips_in(1500ms) == 5
   tab.press("2")
   tab.key_down("space")
-  expect tab.texts(chosen) == ["Buzz"]
+  expect chosen_pace(tab) == ["Buzz"]
   tab.key_up("space")
-  expect tab.texts(chosen) == ["Steady"]
+  expect chosen_pace(tab) == ["Steady"]
   expect tab.texts(css(".paces small")) == ["18 m", "12 m", "7 m", "4 m"]
 }

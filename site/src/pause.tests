@@ -1,7 +1,10 @@
 import test_tabs { css, wait }
 import ./helpers/layout { check_fit, is_inside, phones }
 import ./helpers/listener { SilentSpeaker, clips_in }
-import ./helpers/page { dive, keep, laptop, open_page, phone, river, strength, touch_screen }
+import ./helpers/page {
+  choose_from_menu, chosen_pace, dive, keep, laptop, open_page, phone, river, strength,
+  touch_screen,
+}
 import ./sound/speaker { Speaker }
 
 with test_tabs, Speaker = SilentSpeaker {}
@@ -67,20 +70,36 @@ test "M and 1 to 4 work in the pause menu, and leave it open" {
   expect tab.is_visible("Coming up for air")
   tab.press("enter")
   expect Speaker.set_muted.calls.map(call => call.args.is_muted) == [true]
-  expect tab.is_visible("Unmute") and tab.texts(css(".paces [aria-pressed=true] b")) == [pace]
+  expect tab.is_visible("Unmute") and chosen_pace(tab) == [pace]
 }
 
 test "starting over keeps the forest, and drops the echoes of the last swim" {
   tab = dive(laptop)
   tab.key_down("w")
   wait(1s)
-  tab.press("escape")
-  tab.click("Start over")
+  choose_from_menu(tab, "Start over")
   expect river(tab) == "83 m to the river" and tab.address() == "/?forest=1"
   expect Speaker.drop_clips.calls.size == 2
-  tab.press("escape")
-  tab.click("New forest")
+  choose_from_menu(tab, "New forest")
   expect tab.address() != "/?forest=1" and tab.address().starts_with("/?forest=")
+}
+
+test "the pace outlasts a pause, mute outlasts a swim, and a new forest outlasts the title" {
+  set_time_limit(2m)
+  tab = dive(laptop, frame_rate: 10)
+  tab.press("4")
+  tab.press("m")
+  choose_from_menu(tab, "Swim on")
+  expect chosen_pace(tab) == ["Buzz"]
+  choose_from_menu(tab, "Start over")
+  expect chosen_pace(tab) == ["Steady"] and tab.is_visible("Unmute")
+  expect Speaker.set_muted.calls.map(call => call.args.is_muted) == [true]
+  choose_from_menu(tab, "New forest")
+  new_forest = tab.address()
+  choose_from_menu(tab, "Back to the title")
+  tab.click("Begin a journey")
+  expect tab.has_text(css(".leg"), "Leg 1 of 5")
+  expect tab.address() == new_forest and new_forest != "/?forest=1"
 }
 
 test "a leg can start over but not change its forest, and a free swim after it has no bar" {
@@ -94,8 +113,7 @@ test "a leg can start over but not change its forest, and a free swim after it h
   check_fit(tab, "dialog :is(h2, p, dl), dialog .row button, .toast")
   tab.click("Start over")
   expect strength(tab) == "180 s" and river(tab) == "83 m to the river"
-  tab.press("escape")
-  tab.click("Back to the title")
+  choose_from_menu(tab, "Back to the title")
   tab.click("Dive in")
   expect river(tab) == "83 m to the river" and tab.count(css(".gauge, progress")) == 0
   tab.press("escape")

@@ -1,7 +1,10 @@
 import json
 import test_tabs { BrowserTab, css, wait }
 import ./helpers/layout { check_end_screen, check_fit, check_title }
-import ./helpers/page { continue_at, keep, kept_text, laptop, offers, open_page, phone, strength }
+import ./helpers/page {
+  choose_from_menu, continue_at, figures, keep, kept_text, laptop, offers, open_page, phone,
+  strength,
+}
 import ./helpers/player { swim_leg, swim_to_the_river }
 
 with test_tabs
@@ -95,6 +98,34 @@ test "of two tabs, only the one that finishes a leg first saves it" {
   expect times(late) == [50, second.sonar.now / 1000, third.sonar.now / 1000]
 }
 
+test "a tab that has fallen behind takes up the kept times when it finishes the awaited leg" {
+  set_time_limit(10m)
+  tab = open_page(phone)
+  keep(tab, 1, [61, 70, 55])
+  tab.click("Continue: leg 4 of 5")
+  keep(tab, 1, [61, 70, 55, 80])
+  _ = swim_leg(tab, :fourth, 4)
+  expect figures(tab)[0] == "Time 0:44" and tab.is_visible(passed_over)
+  tab.click("Next forest")
+  _ = swim_leg(tab, :fifth, 5)
+  expect not tab.is_visible(passed_over)
+  expect figures(tab) == [
+    "Leg 1 1:01", "Leg 2 1:10", "Leg 3 0:55", "Leg 4 1:20", "Leg 5 0:38", "Total 5:04", "Best 5:04",
+  ]
+}
+
+test "a journey that another tab has replaced ends with its own total, which can't be the best" {
+  set_time_limit(5m)
+  tab = open_page(phone)
+  keep(tab, 1, [61, 70, 55, 80], best: 358)
+  tab.click("Continue: leg 5 of 5")
+  keep(tab, 9, [50], best: 358)
+  _ = swim_leg(tab, :fifth, 5)
+  expect tab.is_visible(passed_over) and figures(tab)[5..] == ["Total 5:04", "Best 5:58"]
+  tab.click("Back to the title")
+  expect offers(tab)[0] == "Continue: leg 2 of 5"
+}
+
 test "a slower journey leaves the best total, and nothing else" {
   set_time_limit(5m)
   tab = open_page(phone, "/?forest=7")
@@ -103,7 +134,7 @@ test "a slower journey leaves the best total, and nothing else" {
   wait(500ms)
   tab.click("Continue: leg 5 of 5")
   expect swim_leg(tab, :fifth, 46).sonar.now / 1000 == 41
-  expect tab.texts(css("dl > div")) == [
+  expect figures(tab) == [
     "Leg 1 1:01", "Leg 2 1:10", "Leg 3 0:55", "Leg 4 2:23", "Leg 5 0:41", "Total 6:10", "Best 5:58",
   ]
   tab.click("Back to the title")
@@ -136,8 +167,7 @@ test "if the browser won't save, the journey plays on and the page says so" {
   check_end_screen(tab)
   tab.click("Next forest")
   expect strength(tab) == "160 s"
-  tab.press("escape")
-  tab.click("Back to the title")
+  choose_from_menu(tab, "Back to the title")
   expect tab.is_visible(refusal) and offers(tab)[0] == "Continue: leg 2 of 5"
   check_title(tab)
 }
@@ -149,8 +179,7 @@ fn refuse_one_tab_and_begin_in_another() -> (BrowserTab, BrowserTab) {
   first.set_storage_full(true)
   first.click("Begin a journey")
   expect first.is_visible(refusal)
-  first.press("escape")
-  first.click("Back to the title")
+  choose_from_menu(first, "Back to the title")
   first.set_storage_full(false)
   first.hide()
   second = open_page(phone, "/?forest=9")
@@ -205,8 +234,7 @@ test "whatever was refused or saved elsewhere, a begun journey asks about kept l
   (text, has_leg, total) = others[each(0..5)]
   tab.set_storage_full(true)
   tab.click("Begin a journey")
-  tab.press("escape")
-  tab.click("Back to the title")
+  choose_from_menu(tab, "Back to the title")
   tab.set_storage_full(false)
   tab.store(:local, "journey", text, is_heard: each(true, false))
 
@@ -215,12 +243,7 @@ test "whatever was refused or saved elsewhere, a begun journey asks about kept l
     tab.set_storage_full(true)
     tab.click("Begin a journey")
     expect tab.is_visible("Begin another journey?") == has_leg
-    if has_leg {
-      tab.click("Keep it")
-    } else {
-      tab.press("escape")
-      tab.click("Back to the title")
-    }
+    if has_leg { tab.click("Keep it") } else { choose_from_menu(tab, "Back to the title") }
 
     tab.set_storage_full(false)
   }

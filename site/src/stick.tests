@@ -1,7 +1,7 @@
 import test_tabs { css, wait }
 import ./helpers/fingers { rest_a_finger, resting_places, tap_with_other_thumb }
 import ./helpers/listener { SilentSpeaker }
-import ./helpers/page { dive, open_page, phone, river }
+import ./helpers/page { continue_at, dive, open_page, phone, river }
 import ./sound/speaker { Speaker }
 
 with test_tabs, Speaker = SilentSpeaker {}
@@ -38,6 +38,17 @@ test "a second finger that brushes the stick doesn't stop her" {
   tab.finger_up(finger: 2)
   wait(1s)
   expect river(tab) == "82 m to the river"
+}
+
+test "of two fingers on the stick, the first steers until it lifts, and then the second does" {
+  tab = dive(phone, frame_rate: 10)
+  tab.finger_down(css(".stick"), 66.0, 10.0)
+  tab.finger_down(css(".stick"), 66.0, 122.0, finger: 2)
+  wait(1s)
+  expect river(tab) == "82 m to the river"
+  tab.finger_up()
+  wait(3s)
+  expect river(tab) == "84 m to the river"
 }
 
 test "wherever another finger comes or goes, the stick swims her" {
@@ -89,6 +100,22 @@ test "a thumb that's held or lifted during a pause leaves the stick working" {
   tap_with_other_thumb(tab, "Swim on")
   if lifts { tab.finger_down(css(".stick"), 66.0, 66.0) }
   tab.finger_move(css(".stick"), 66.0, 10.0)
+  wait(1s)
+  expect river(tab) == "82 m to the river"
+}
+
+test "a thumb that's held through an end screen has to be put down again" {
+  set_time_limit(5m)
+  tab = open_page(phone)
+  continue_at(tab, :fifth)
+  tab.finger_down(css(".stick"), 66.0, 66.0)
+  wait(101s)
+  tap_with_other_thumb(tab, "Try again")
+  tab.finger_move(css(".stick"), 66.0, 10.0)
+  wait(1s)
+  expect river(tab) == "83 m to the river"
+  tab.finger_up()
+  tab.finger_down(css(".stick"), 66.0, 10.0)
   wait(1s)
   expect river(tab) == "82 m to the river"
 }

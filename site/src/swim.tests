@@ -1,6 +1,8 @@
 import random
 import ./helpers/pilot
-import ./helpers/scenes { ahead, among, first_echoes, from_start, idle_until, left_ms, on_leg, play }
+import ./helpers/scenes {
+  ahead, among, first_echoes, from_start, idle_until, left_ms, on_leg, play,
+}
 import ./things { Kind }
 import ./vector { Vector, polar }
 

@@ -3,7 +3,9 @@ import ./clicks { Click }
 import ./forest
 import ./helpers/layout { check_title }
 import ./helpers/listener { SilentSpeaker, clips_in }
-import ./helpers/page { dive, keep, laptop, offers, open_page, river, touch_screen }
+import ./helpers/page {
+  choose_from_menu, dive, keep, laptop, offers, open_page, river, touch_screen,
+}
 import ./helpers/pixels { Twins, color_at_start }
 import ./helpers/scenes { after_one_click }
 import ./sound/mix
@@ -47,8 +49,7 @@ test "each button on the title has the color and the sound of the thing that it 
 test "if she was muted, the title can turn the sound on for its samples" {
   tab = dive(laptop)
   tab.press("m")
-  tab.press("escape")
-  tab.click("Back to the title")
+  choose_from_menu(tab, "Back to the title")
   tab.click("Unmute")
   expect Speaker.set_muted.calls.map(call => call.args.is_muted) == [true, false]
   expect not tab.is_visible("Unmute")

@@ -60,3 +60,13 @@ pub fn color_on(tab: BrowserTab, layer: Str, place: Vector) -> TestColor {
 }
 
 pub fn offers(tab: BrowserTab) -> List<Text> { tab.texts(css(".start")) }
+
+pub fn chosen_pace(tab: BrowserTab) -> List<Text> { tab.texts(css(".paces [aria-pressed=true] b")) }
+
+// An end screen's figures, such as "Leg 1 1:01".
+pub fn figures(tab: BrowserTab) -> List<Text> { tab.texts(css("dl > div")) }
+
+pub fn choose_from_menu(tab: BrowserTab, label: Str) {
+  tab.press("escape")
+  tab.click(label)
+}

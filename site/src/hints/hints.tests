@@ -2,7 +2,9 @@
 import test_tabs { becomes_true, css, wait }
 import ../helpers/layout { check_fit }
 import ../helpers/listener { SilentSpeaker }
-import ../helpers/page { continue_at, dive, keep, laptop, open_page, phone, river, touch_screen }
+import ../helpers/page {
+  choose_from_menu, continue_at, dive, keep, laptop, open_page, phone, river, touch_screen,
+}
 import ../sound/speaker { Speaker }
 
 with test_tabs, Speaker = SilentSpeaker {}
@@ -23,8 +25,7 @@ test "leg 1 says what a bump costs and a fish restores, and that doesn't follow 
   tab = open_page(laptop)
   tab.click("Begin a journey")
   expect becomes_true(30s, () => tab.is_visible(strength_hint))
-  tab.press("escape")
-  tab.click("Back to the title")
+  choose_from_menu(tab, "Back to the title")
   tab.click("Dive in")
   expect not tab.is_visible(strength_hint)
 }
@@ -36,8 +37,7 @@ test "leg 2 explains the murk, and does again on another try" {
   expect tab.has_text(css(".toast"), "murky")
   wait(7500ms)
   expect not tab.has_text(css(".toast"), "murky")
-  tab.press("escape")
-  tab.click("Start over")
+  choose_from_menu(tab, "Start over")
   wait(7s)
   expect tab.has_text(css(".toast"), "murky")
 }
@@ -59,11 +59,27 @@ test "a hint doesn't linger under the pointer, and its × dismisses it" {
       wait(22s)
     },
   )
-  tab.press("escape")
-  tab.click("Start over")
+  choose_from_menu(tab, "Start over")
   expect becomes_true(8s, () => tab.has_text(css(".toast"), "A bump costs"))
   tab.click("Dismiss")
   expect not tab.is_visible(css(".toast"))
+}
+
+test "a hint goes after 7 s even in a pause, but the next one waits for 7 s of swimming" {
+  set_time_limit(2m)
+  tab = open_page(laptop)
+  tab.click("Begin a journey")
+  wait(1s)
+  tab.press("escape")
+  wait(5500ms)
+  expect tab.has_text(css(".toast"), "Swing her head")
+  wait(1500ms)
+  expect not tab.is_visible(css(".toast"))
+  tab.click("Swim on")
+  wait(5500ms)
+  expect not tab.is_visible(css(".toast"))
+  wait(1s)
+  expect tab.has_text(css(".toast"), "A bump costs her 5 s")
 }
 
 test "a hint takes no finger from her head" {
@@ -121,6 +137,13 @@ test "at any size, a hint is whole, covers no control, and takes no press but on
     // This step fails if anything but the water is there.
     tab.point_at(css("#water"), hint.x + hint.width / 2.0, hint.y + hint.height / 2.0)
   }
+}
+
+test "a hint is left out only on a screen that's under 432 pixels high and under 480 wide" {
+  (width, height, shows) = each((479, 431, false), (480, 431, true), (479, 432, true))
+  tab = dive(touch_screen(width, height), frame_rate: 10)
+  wait(1s)
+  expect tab.is_visible(css(".toast")) == shows
 }
 
 test "on a wide screen, a pause keeps the hint off the strength bar and the leg's line" {

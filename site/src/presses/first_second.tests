@@ -1,5 +1,5 @@
 import test_tabs { BrowserTab, becomes_true, css, wait }
-import ../helpers/page { continue_at, laptop, open_page, phone, strength }
+import ../helpers/page { continue_at, keep, laptop, open_page, phone, strength }
 import ../helpers/player { EndScreen, reach }
 
 with test_tabs
@@ -112,4 +112,18 @@ test "a press that began in the swim does nothing on its end screen" {
   expect button.x < x < button.x + button.width and button.y < 724.0 < button.y + button.height
   tab.finger_up()
   expect tab.is_visible("She needs to rest")
+}
+
+test "keys work in the first second, once the focus has left the heading" {
+  set_time_limit(5m)
+  tab = open_page(laptop)
+  keep(tab, 1, [61, 70, 55, 80])
+  tab.click("Continue: leg 5 of 5")
+  wait(99_900ms)
+  expect not tab.is_visible("She needs to rest")
+  wait(100ms)
+  tab.press("enter")
+  expect tab.is_visible("She needs to rest")
+  tab.press_in("Try again", "enter")
+  expect strength(tab) == "100 s" and tab.has_text(css(".leg"), "Leg 5 of 5")
 }

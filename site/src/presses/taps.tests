@@ -1,7 +1,7 @@
 import test_tabs { BrowserTab, css, wait }
 import ../helpers/fingers { rest_a_finger, resting_places, tap_with_other_thumb }
 import ../helpers/listener { SilentSpeaker }
-import ../helpers/page { dive, keep, open_page, phone, river, strength }
+import ../helpers/page { chosen_pace, dive, keep, open_page, phone, river, strength }
 import ../helpers/player { swim_leg }
 import ../sound/speaker { Speaker }
 
@@ -43,7 +43,7 @@ test "the other thumb can change her pace while the stick is held" {
   tab = dive(phone)
   tab.finger_down(css(".stick"), 66.0, 10.0)
   tap_with_other_thumb(tab, "Quick")
-  expect tab.texts(css(".paces [aria-pressed=true] b")) == ["Quick"]
+  expect chosen_pace(tab) == ["Quick"]
 }
 
 // What the page shows after each button of the swim is pressed in turn.
@@ -116,6 +116,23 @@ test "a finger that scrolls, or is interrupted, presses nothing" {
   }
 
   expect tab.is_visible("Dive in")
+}
+
+fn slide_right(tab: BrowserTab, label: Str, pixels: F64) {
+  tab.finger_down(label, 15.0, 15.0)
+  tab.finger_move(label, 15.0 + pixels, 15.0)
+  tab.finger_up()
+}
+
+test "a finger may slide 15 pixels and still press, and farther on the swim's own buttons" {
+  set_time_limit(2m)
+  tab = open_page(phone)
+  slide_right(tab, "Dive in", 16.0)
+  expect tab.is_visible("Dive in")
+  slide_right(tab, "Dive in", 15.0)
+  expect river(tab) == "83 m to the river"
+  slide_right(tab, "Quick", 40.0)
+  expect chosen_pace(tab) == ["Quick"]
 }
 
 test "a finger that's left on a button doesn't press it through a question" {
