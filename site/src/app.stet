@@ -1,10 +1,10 @@
 // Swim a river dolphin through a flooded forest, by ear.
 import browser
 import widgets/dialog { ConfirmDialog }
-import widgets/toasts { ToastList }
 import ./arrival { Arrival, Rest }
 import ./commands
 import ./game
+import ./hints/hints { Hints }
 import ./hud { Hud }
 import ./input
 import ./pause { PauseMenu }
@@ -49,7 +49,7 @@ view Page() {
     }
     if game.phase == :paused { <PauseMenu/> }
     <ConfirmDialog/>
-    <ToastList/>
+    <Hints/>
   </main>
 }
 

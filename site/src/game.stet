@@ -1,11 +1,10 @@
 // The page's state: the swim that's under way, and the view of it.
 import router
 import widgets/dialog
-import widgets/toasts
 import ./camera { Camera, Screen }
 import ./clicks { Pace }
 import ./forest { Forest, Seed }
-import ./hints/guide as hints { Guide, Hint, hint_ms }
+import ./hints/hints
 import ./input
 import ./journey { Journey }
 import ./saves
@@ -20,7 +19,6 @@ pub var swim = Swim(seed_in_address() else random_seed())
 pub var camera = Camera(@swim.dolphin, :steady)
 pub var is_muted = false
 var chosen_pace = Pace.steady
-var guide = Guide {}
 
 // The journey that this tab is swimming. Another tab may have taken the kept one further, and then
 // a leg that she finishes here is passed over.
@@ -69,7 +67,7 @@ pub fn swim_on(take next: Journey) {
 // The forest's number goes in the address, for sharing.
 fn start(take fresh: Swim) {
   reset(fresh)
-  @guide.start_swim()
+  hints.start_swim()
   router.replace("?forest={@swim.forest.seed}")
   resume()
 }
@@ -82,7 +80,7 @@ fn reset(take fresh: Swim) {
 }
 
 pub fn return_to_title() {
-  dismiss_hints()
+  hints.dismiss()
   reset(Swim.through(@swim.forest))
   @journey = none
   @phase = :title
@@ -90,30 +88,6 @@ pub fn return_to_title() {
   // The river has to die away now, or a pause would hold it until a sample is played.
   soundtrack.hush_river()
   Speaker.turn_on()
-}
-
-// A toast's own timer would stop while the pointer is on it.
-action show_hint(hint: Hint) {
-  restart if running
-
-  // The closing takes a moment, and would otherwise catch the new toast.
-  close_toasts()
-  await next_draw()
-  toasts.show(hint.text, duration: 0s)
-  await sleep(Duration.from_ms(hint_ms))
-  close_toasts()
-}
-
-// A hint doesn't follow her to an end screen, or to the title.
-fn dismiss_hints() {
-  show_hint.stop()
-  close_toasts()
-}
-
-// Only its own button can end a toast early.
-fn close_toasts() {
-  buttons = ".toast button"
-  for i in reverse 0..Window.find(buttons, "").size { Window.click_match(buttons, i) }
 }
 
 pub fn pause() {
@@ -165,13 +139,13 @@ fn play(ms: u8, screen: Screen) {
   events = @swim.advance(ms, input.steering(look), @pace)
   soundtrack.play(events, @swim)
   @camera.follow(@swim.dolphin, @pace, F64(ms) / 1000.0)
-  if @guide.next_hint(@swim, ms) is some(hint) { show_hint(hint) }
+  hints.show_any_due(@swim, ms)
 }
 
 fn arrive() {
   if @swim.leg is not none { finish_leg() }
   @phase = :arrived
-  dismiss_hints()
+  hints.dismiss()
   input.release_all()
   soundtrack.celebrate()
 }
@@ -189,7 +163,7 @@ fn finish_leg() {
 
 fn rest() {
   @phase = :resting
-  dismiss_hints()
+  hints.dismiss()
   input.release_all()
   soundtrack.hush_river()
 }

@@ -1,9 +1,9 @@
-// Advice that's given once, when it first becomes useful. It only goes by what she has heard or
-// felt.
+// Chooses the hint that's due, going only by what she has heard or felt. Most are given once, when
+// they first become useful, but those about strength and murk come on every try at their leg.
 import ../swim { Swim }
 import ../things { Voice }
 
-// This is also how long a hint shows, so that there's only one at a time.
+// How long a hint shows, and how much swimming comes between it and the next.
 pub const hint_ms = 7000
 
 pub table Hint | text: Str {
@@ -15,6 +15,7 @@ pub table Hint | text: Str {
   bump         | "In a tight spot, click faster. She won't hear as far, but she'll hear every root."
 }
 
+// `quiet_ms` is how much longer she has to swim before another hint may come.
 pub data Guide { given: List<Hint> = [], quiet_ms: Int = 0 }
 
 pub fn Guide.next_hint(edit self, swim: Swim, ms: u8) -> Hint? {

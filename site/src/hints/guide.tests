@@ -4,7 +4,7 @@ import ../leg { Leg, bump_ms, fish_ms }
 import ../things { Thing }
 import ../vector { Vector }
 
-test "hints come once, one at a time, and don't give away a fish that she hasn't heard" {
+test "a swim has each hint once, one at a time, and none about a fish that she hasn't heard" {
   leaf = Thing(:leaf, forest.start + Vector { x: 300.0 }, 15.0)
   behind = forest.start - Vector { x: 500.0 }
   var swim = Swim.through(Forest.of([leaf], [behind]))
