@@ -10,6 +10,7 @@ import ./input
 import ./pause { PauseMenu }
 import ./presses
 import ./saves
+import ./scene
 import ./sonar
 import ./sound/soundtrack
 import ./sound/speaker { Speaker, WebAudio }
@@ -21,12 +22,12 @@ with Speaker = WebAudio {}
 
 // No other code can play a clip, which might be taken for an echo.
 claim never uses Speaker.play except [soundtrack.play, soundtrack.demonstrate, soundtrack.celebrate]
-claim never uses soundtrack.play except [game.play]
+claim never uses soundtrack.play except [scene.play]
 
-// Only a click can leave marks. Swim.advance reports each one, and game.play sounds what it
+// Only a click can leave marks. Swim.advance reports each one, and scene.play sounds what it
 // reports.
 claim never uses sonar.Sonar.send except [swim.Swim.advance]
-claim never uses swim.Swim.advance except [game.play]
+claim never uses swim.Swim.advance except [scene.play]
 
 // What's kept only changes by the rules in kept.stet, and only the code that asks may begin a
 // journey.

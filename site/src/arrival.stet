@@ -6,10 +6,11 @@ import ./game
 import ./journey { Journey }
 import ./map { ForestMap, Layer }
 import ./saves
+import ./scene
 
 pub view Arrival() {
   var shown = Layer.forest
-  live is_last = game.swim.leg == :fifth
+  live is_last = scene.swim.leg == :fifth
 
   <section class="arrival" class.last={@is_last}>
     <header>
@@ -68,7 +69,7 @@ pub view Rest() {
   <section class="arrival resting">
     <header>
       <h1 tabindex="-1" autofocus>"She needs to rest"</h1>
-      <p>"Her strength ran out " <b>"{game.swim.meters_to_river()} m"</b> " from the river."</p>
+      <p>"Her strength ran out " <b>"{scene.swim.meters_to_river()} m"</b> " from the river."</p>
     </header>
     <div class="map"><ForestMap shown={:heard}/></div>
     <footer>
@@ -82,20 +83,20 @@ pub view Rest() {
 }
 
 view Figures() {
-  live trees = game.swim.forest.things.count(thing => thing.kind == :trunk)
-  live caught = game.swim.journal.catches.size
+  live trees = scene.swim.forest.things.count(thing => thing.kind == :trunk)
+  live caught = scene.swim.journal.catches.size
 
   <dl>
-    <div><dt>"Time"</dt><dd>{clock(game.swim.sonar.now / 1000)}</dd></div>
-    <div><dt>"Clicks"</dt><dd>{game.swim.sonar.clicks_sent().with_commas()}</dd></div>
-    <div><dt>"Trees heard"</dt><dd>"{game.swim.journal.trees_heard.size} of {@trees}"</dd></div>
+    <div><dt>"Time"</dt><dd>{clock(scene.swim.sonar.now / 1000)}</dd></div>
+    <div><dt>"Clicks"</dt><dd>{scene.swim.sonar.clicks_sent().with_commas()}</dd></div>
+    <div><dt>"Trees heard"</dt><dd>"{scene.swim.journal.trees_heard.size} of {@trees}"</dd></div>
     <div class="swum">
-      <dt>"Path"</dt><dd>"{game.swim.journal.meters_swum().to_fixed(0)} m"</dd>
+      <dt>"Path"</dt><dd>"{scene.swim.journal.meters_swum().to_fixed(0)} m"</dd>
     </div>
     <div class="fish">
-      <dt>"Fish caught"</dt><dd>"{@caught} of {@caught + game.swim.fish.size}"</dd>
+      <dt>"Fish caught"</dt><dd>"{@caught} of {@caught + scene.swim.fish.size}"</dd>
     </div>
-    <div class="bumps"><dt>"Bumps"</dt><dd>{game.swim.journal.bumps.size}</dd></div>
+    <div class="bumps"><dt>"Bumps"</dt><dd>{scene.swim.journal.bumps.size}</dd></div>
   </dl>
 }
 

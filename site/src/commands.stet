@@ -2,6 +2,8 @@
 import widgets/shortcuts { Command, Listener }
 import ./clicks { Pace }
 import ./game
+import ./scene
+import ./sound/soundtrack
 
 pub type Action = set_pace(Pace) | toggle_sound | pause
 
@@ -19,8 +21,8 @@ var listener = Listener()
 pub fn press(event: KeyEvent) {
   match @listener.press(event, all) else return {
     _ if event.repeat => {}
-    :set_pace(pace) => game.choose_pace(pace)
-    :toggle_sound => game.toggle_sound()
+    :set_pace(pace) => scene.choose_pace(pace)
+    :toggle_sound => soundtrack.toggle_mute()
     :pause => game.pause()
   }
 }

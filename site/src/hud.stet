@@ -8,6 +8,8 @@ import ./clicks { Pace }
 import ./game
 import ./leg { Leg, Strength }
 import ./saves
+import ./scene
+import ./sound/soundtrack
 import ./stick { Stick }
 import ./vector { Vector }
 
@@ -15,16 +17,16 @@ import ./vector { Vector }
 const arrow_gap = 110.0
 
 pub view Hud() {
-  live meters = game.swim.meters_to_river()
-  live caught = game.swim.journal.catches.size
-  live bumps = game.swim.journal.bumps.size
-  live compass = (-game.camera.heading).to_degrees().round()
-  live sound_label = if game.is_muted { "Unmute" } else { "Mute" }
+  live meters = scene.swim.meters_to_river()
+  live caught = scene.swim.journal.catches.size
+  live bumps = scene.swim.journal.bumps.size
+  live compass = (-scene.camera.heading).to_degrees().round()
+  live sound_label = if soundtrack.is_muted { "Unmute" } else { "Mute" }
 
   // A new key replaces the element, which plays its glow again.
   if @caught > 0 { <div class="glow catching" key={@caught}></div> }
   if @bumps > 0 { <div class="glow bumping" key={@bumps}></div> }
-  if Arrow.of(game.swim) is some(arrow) { <FishArrow arrow={arrow}/> }
+  if Arrow.of(scene.swim) is some(arrow) { <FishArrow arrow={arrow}/> }
   <div class="hud">
     <p class="caught">
       <Icon name={icons.fish_symbol}/> <b>{@caught}</b> <span class="wide-only">" caught"</span>
@@ -39,9 +41,9 @@ pub view Hud() {
         aria-label={@sound_label}
         data-tip={@sound_label}
         data-tip-keys="M"
-        on.click={game.toggle_sound()}
+        on.click={soundtrack.toggle_mute()}
       >
-        <Icon name={if game.is_muted { icons.volume_x } else { icons.volume_2 }}/>
+        <Icon name={if soundtrack.is_muted { icons.volume_x } else { icons.volume_2 }}/>
       </button>
       <button
         class="ghost icon"
@@ -53,7 +55,7 @@ pub view Hud() {
         <Icon name={icons.pause}/>
       </button>
     </div>
-    if game.swim.leg is some(leg) and game.swim.strength is some(strength) {
+    if scene.swim.leg is some(leg) and scene.swim.strength is some(strength) {
       <Gauge leg={leg} strength={strength}/>
     }
     <Paces/>
@@ -76,8 +78,8 @@ view Gauge(leg: Leg, strength: Strength) {
 
 view FishArrow(arrow: Arrow) {
   screen = Screen(Vector { x: F64(viewport.width), y: F64(viewport.height) })
-  left = (screen.anchor.x + arrow_gap * game.camera.scale(screen)).round()
-  degrees = vector.turn_between(game.camera.heading, arrow.angle).to_degrees().round()
+  left = (screen.anchor.x + arrow_gap * scene.camera.scale(screen)).round()
+  degrees = vector.turn_between(scene.camera.heading, arrow.angle).to_degrees().round()
 
   <p class="fish-arrow" style.left="{left}px" style.top="{screen.anchor.y}px">
     <span class="needle" style.rotate="{degrees}deg"><Icon name={icons.arrow_up}/></span>
@@ -92,8 +94,8 @@ view Paces() {
       <button
         class="plain"
         aria-label={pace.label}
-        aria-pressed={pace == game.pace}
-        on.click={game.choose_pace(pace)}
+        aria-pressed={pace == scene.pace}
+        on.click={scene.choose_pace(pace)}
       >
         <kbd class="for-keys">{Int(pace) + 1}</kbd>
         <b>{pace.label}</b>

@@ -2,9 +2,9 @@
 import browser
 import extra/zoomable { Zoomable }
 import ./forest
-import ./game
 import ./paint/daylight { corner, size }
 import ./paint/marks
+import ./scene
 import ./vector
 
 const pixels_across = 3960
@@ -25,9 +25,9 @@ pub view ForestMap(shown: Layer) {
 
 view Layers(shown: Layer) {
   // The map opens close up on her, turned as the water was, and map.css then pulls it back.
-  live across = (game.swim.dolphin.position.x - corner.x) / size.x * 100.0
-  live down = (game.swim.dolphin.position.y - corner.y) / size.y * 100.0
-  live turn = vector.turn_between(0.0, game.camera.rotation())
+  live across = (scene.swim.dolphin.position.x - corner.x) / size.x * 100.0
+  live down = (scene.swim.dolphin.position.y - corner.y) / size.y * 100.0
+  live turn = vector.turn_between(0.0, scene.camera.rotation())
 
   <div
     class="layers"
@@ -35,7 +35,7 @@ view Layers(shown: Layer) {
     style.transform="translate({50.0 - @across}%, {75.0 - @down}%) rotate({@turn}rad) scale(4)"
   >
     for layer in Layer.all {
-      if layer == :forest and not game.swim.has_arrived() { continue }
+      if layer == :forest and not scene.swim.has_arrived() { continue }
       <canvas
         id={layer.name}
         class.faded={layer != shown}
@@ -53,23 +53,23 @@ fn paint(canvas: HTMLCanvasElement, layer: Layer) {
   scale = F64(pixels_across) / size.x
   pen.set_transform(scale, 0, 0, scale, -corner.x * scale, -corner.y * scale)
   match layer {
-    :forest => if game.swim.has_arrived() { daylight.paint(pen, game.swim) }
-    :heard => for _, mark in game.swim.journal.marks { marks.paint_remembered(pen, mark) }
+    :forest => if scene.swim.has_arrived() { daylight.paint(pen, scene.swim) }
+    :heard => for _, mark in scene.swim.journal.marks { marks.paint_remembered(pen, mark) }
   }
 }
 
 view Route() {
   live points =
-    game.swim.journal.path.map(point => "{point.x.to_fixed(0)},{point.y.to_fixed(0)}").join(" ")
+    scene.swim.journal.path.map(point => "{point.x.to_fixed(0)},{point.y.to_fixed(0)}").join(" ")
 
   <svg viewBox="{corner.x} {corner.y} {size.x} {size.y}" role="img" aria-label="Her path">
     <polyline class="glow" points={@points} pathLength="1"/>
     <polyline class="path" points={@points} pathLength="1"/>
     <circle class="start" cx={forest.start.x} cy={forest.start.y} r="50"/>
-    for i, place in game.swim.journal.bumps key i {
+    for i, place in scene.swim.journal.bumps key i {
       <circle class="bump" cx={place.x} cy={place.y} r="30"/>
     }
-    for i, place in game.swim.journal.catches key i {
+    for i, place in scene.swim.journal.catches key i {
       <circle class="catch" cx={place.x} cy={place.y} r="60"/>
     }
   </svg>

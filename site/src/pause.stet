@@ -3,6 +3,7 @@ import widgets/dialog { Dialog }
 import widgets/shortcuts
 import ./commands
 import ./game
+import ./scene
 
 pub view PauseMenu() {
   <Dialog class="pause" aria-label="Paused" on.close={game.resume()} on.keydown={press(event)}>
@@ -16,7 +17,7 @@ pub view PauseMenu() {
     <div class="row">
       <button class="primary" autofocus on.click={game.resume()}>"Swim on"</button>
       <button on.click={game.start_over()}>"Start over"</button>
-      if game.swim.leg is none {
+      if scene.swim.leg is none {
         <button on.click={game.dive_into_new_forest()}>"New forest"</button>
       }
       <button on.click={game.return_to_title()}>"Back to the title"</button>

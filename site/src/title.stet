@@ -37,8 +37,8 @@ pub view Title() {
         <button class="start" on.click={game.begin_journey()}>"Begin a journey"</button>
       </div>
       <div class="row">
-        if game.is_muted {
-          <button class="ghost" on.click={game.toggle_sound()}>
+        if soundtrack.is_muted {
+          <button class="ghost" on.click={soundtrack.toggle_mute()}>
             <Icon name={icons.volume_x}/>"Unmute"
           </button>
         } else {

@@ -5,6 +5,7 @@ import ./game
 import ./input
 import ./paint/dark_water
 import ./paint/pen { Pen }
+import ./scene
 import ./vector { Vector }
 
 const wake_size = 60
@@ -40,9 +41,9 @@ fn animate(canvas: HTMLCanvasElement) {
 
 fn paint(pen: Pen, screen: Screen) {
   fit(pen, screen.size)
-  path = game.swim.journal.path
+  path = scene.swim.journal.path
   wake = path[max(path.size - wake_size, 0)..]
-  dark_water.paint(pen, screen, game.camera, game.swim.dolphin, wake, game.swim.sight())
+  dark_water.paint(pen, screen, scene.camera, scene.swim.dolphin, wake, scene.swim.sight())
 }
 
 fn fit(pen: Pen, size: Vector) {

@@ -1,4 +1,4 @@
-// Decides what's heard as things happen.
+// Decides what's heard as things happen, and whether the sound is on.
 import ../clicks { Click }
 import ../forest
 import ../swim { Event, Swim }
@@ -8,6 +8,12 @@ import ./speaker { Speaker }
 import ./synth { Orchestra }
 
 var orchestra = Orchestra()
+pub var is_muted = false
+
+pub fn toggle_mute() {
+  @is_muted = not @is_muted
+  Speaker.set_muted(@is_muted)
+}
 
 pub fn play(events: [Event], swim: Swim) {
   claim play_one.calls.size == events.size
