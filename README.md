@@ -135,6 +135,7 @@ The proofs don't rule out the page stopping with an error. A few things are chec
 - While a button's tooltip shows, it takes a second Escape to pause.
 - With a journey kept, the title's name opens partly off the screen at 1280 by 585.
 - M does nothing in a Russian, Greek or Hebrew layout, and the pace keys need Shift in a French one.
+- If a thumb moves the stick during a pause, and is still down when another finger chooses "Back to the title", the next swim starts with the stick tilted. She swims by herself until it's touched or she's paused.
 
 ## The code
 

@@ -62,17 +62,6 @@ fn start(take fresh: Swim) {
   resume()
 }
 
-pub fn return_to_title() {
-  hints.dismiss()
-  scene.reset(Swim.through(scene.swim.forest))
-  @journey = none
-  @phase = :title
-
-  // The river has to die away now, or a pause would hold it until a sample is played.
-  soundtrack.hush_river()
-  Speaker.turn_on()
-}
-
 pub fn pause() {
   if @phase != :swimming { return }
   @phase = :paused
@@ -98,7 +87,9 @@ pub fn advance(ms: u8, screen: Screen) {
     :title => scene.idle(ms)
     :swimming => {
       scene.play(ms, screen)
-      if scene.swim.has_arrived() { arrive() } else if scene.swim.is_spent() { rest() }
+
+      // She has arrived even if that took the last of her strength.
+      if scene.swim.has_arrived() { arrive() } else if scene.swim.is_spent() { end_swim(:resting) }
     }
     :paused | :arrived | :resting => {}
   }
@@ -106,10 +97,8 @@ pub fn advance(ms: u8, screen: Screen) {
 
 fn arrive() {
   if scene.swim.leg is not none { finish_leg() }
-  @phase = :arrived
-  hints.dismiss()
-  input.release_all()
   soundtrack.celebrate()
+  end_swim(:arrived)
 }
 
 // The kept journey may have other times than this tab's for earlier legs, and those are what count.
@@ -123,9 +112,22 @@ fn finish_leg() {
   }
 }
 
-fn rest() {
-  @phase = :resting
+pub fn return_to_title() {
+  scene.reset(Swim.through(scene.swim.forest))
+  @journey = none
+  end_swim(:title)
+
+  // The river has to die away now, or a pause would hold it until a sample is played.
+  Speaker.turn_on()
+}
+
+// Every way to an end screen or the title goes through here.
+fn end_swim(next: Phase) {
+  @phase = next
   hints.dismiss()
-  input.release_all()
   soundtrack.hush_river()
+
+  // The way to the title is through a pause or an end screen, which has let go of the controls. A
+  // stick that has moved since then stays tilted, which is a known fault in README.md.
+  if next != :title { input.release_all() }
 }

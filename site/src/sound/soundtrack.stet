@@ -61,9 +61,5 @@ pub fn demonstrate(kind: Kind) {
   Speaker.play(mix.click_with(click.echoes(things), @orchestra))
 }
 
-pub fn celebrate() {
-  Speaker.play(Clip.centered(synth.sunrise()))
-  hush_river()
-}
-
+pub fn celebrate() { Speaker.play(Clip.centered(synth.sunrise())) }
 pub fn hush_river() { Speaker.place_river(0.0, 0.0) }
