@@ -8,7 +8,8 @@ import ./hints/hints { Hints }
 import ./hud { Hud }
 import ./input
 import ./pause { PauseMenu }
-import ./presses
+import ./presses/first_second
+import ./presses/taps
 import ./saves
 import ./scene
 import ./sonar
@@ -37,9 +38,12 @@ claim never uses saves.begin except [game.begin_journey]
 view Page() {
   <main
     class="dark"
-    on.keydown={press(event)}
-    on.keyup={input.release(event)}
-    on.mount={presses.listen(element)}
+    on.keydown={handle_swim_key(event)}
+    on.keyup={input.release_key(event)}
+    on.mount={
+      first_second.listen(element)
+      taps.listen(element)
+    }
   >
     <Water/>
     match game.phase {
@@ -54,8 +58,8 @@ view Page() {
   </main>
 }
 
-fn press(event: KeyEvent) {
+fn handle_swim_key(event: KeyEvent) {
   if game.phase != :swimming { return }
-  input.press(event)
-  commands.press(event)
+  input.hold_key(event)
+  commands.run_for(event)
 }

@@ -18,7 +18,7 @@ pub const all: List<Command<Action>> = [
 
 var listener = Listener()
 
-pub fn press(event: KeyEvent) {
+pub fn run_for(event: KeyEvent) {
   match @listener.press(event, all) else return {
     _ if event.repeat => {}
     :set_pace(pace) => scene.choose_pace(pace)

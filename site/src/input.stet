@@ -22,7 +22,7 @@ pub var stick = Vector {}
 
 pub live is_buzzing = is_held(:buzz)
 
-pub fn press(event: KeyEvent) {
+pub fn hold_key(event: KeyEvent) {
   // A Mac doesn't report keys that are let go while Command is down.
   if event.meta { release_all() }
   if event.ctrl or event.meta or event.alt { return }
@@ -34,7 +34,7 @@ pub fn press(event: KeyEvent) {
   if control is :look_left | :look_right { @pointer = none }
 }
 
-pub fn release(event: KeyEvent) {
+pub fn release_key(event: KeyEvent) {
   if @held_keys.swap_remove(event.code) is not none { event.prevent_default() }
 }
 
@@ -50,7 +50,7 @@ pub fn tilt_stick(tilt: Vector) {
 pub fn point(event: PointerEvent) { @pointer = Vector { x: event.x, y: event.y } }
 
 // When a finger lifts, she looks straight ahead again.
-pub fn lift(event: PointerEvent) {
+pub fn stop_pointing(event: PointerEvent) {
   if event.touch { @pointer = none }
 }
 

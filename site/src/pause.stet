@@ -6,7 +6,12 @@ import ./game
 import ./scene
 
 pub view PauseMenu() {
-  <Dialog class="pause" aria-label="Paused" on.close={game.resume()} on.keydown={press(event)}>
+  <Dialog
+    class="pause"
+    aria-label="Paused"
+    on.close={game.resume()}
+    on.keydown={handle_menu_key(event)}
+  >
     <h2>"Coming up for air"</h2>
     <div class="help">
       <p>
@@ -25,10 +30,10 @@ pub view PauseMenu() {
   </Dialog>
 }
 
-fn press(event: KeyEvent) {
+fn handle_menu_key(event: KeyEvent) {
   // A key that's still held from the swim would close the menu as soon as it repeats.
   if event.repeat and event.key is "Escape" | " " { event.prevent_default() }
 
   // Escape is left to the dialog, which it closes.
-  if event.key != "Escape" { commands.press(event) }
+  if event.key != "Escape" { commands.run_for(event) }
 }

@@ -17,8 +17,8 @@ pub view Water() {
     aria-label="A pink dolphin in dark water, among the marks of what she has heard"
     on.pointerdown={input.point(event)}
     on.pointermove={input.point(event)}
-    on.pointerup={input.lift(event)}
-    on.pointercancel={input.lift(event)}
+    on.pointerup={input.stop_pointing(event)}
+    on.pointercancel={input.stop_pointing(event)}
     on.contextmenu.prevent={}
     on.mount={await animate(element)}
   ></canvas>
