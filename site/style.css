@@ -50,13 +50,6 @@ kbd + kbd {
   margin-left: 0.15rem;
 }
 
-.unsaved {
-  flex-basis: 100%;
-  margin: 0;
-  color: var(--ink);
-  font-weight: 600;
-}
-
 @media (pointer: coarse) {
   .for-keys { display: none; }
 }

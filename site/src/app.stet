@@ -10,6 +10,7 @@ import ./input
 import ./pause { PauseMenu }
 import ./presses/first_second
 import ./presses/taps
+import ./progress
 import ./saves
 import ./scene
 import ./sonar
@@ -33,7 +34,7 @@ claim never uses swim.Swim.advance except [scene.play]
 // What's kept only changes by the rules in kept.stet, and only the code that asks may begin a
 // journey.
 claim never uses Storage.set except [saves.begin, saves.finish_leg]
-claim never uses saves.begin except [game.begin_journey]
+claim never uses saves.begin except [progress.try_to_begin]
 
 view Page() {
   <main

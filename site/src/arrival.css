@@ -101,7 +101,7 @@ dd {
     flex: auto;
   }
 
-  .last dl {
+  .times {
     grid-template-columns: repeat(5, 1fr);
   }
 }
@@ -147,7 +147,7 @@ dd {
     font-size: 0.8rem;
   }
 
-  .last dl {
+  .times {
     grid-template-columns: repeat(5, 1fr);
   }
 

@@ -5,19 +5,60 @@ import widgets/toasts
 import ./game
 import ./journey { Journey }
 import ./map { ForestMap, Layer }
+import ./progress
 import ./saves
 import ./scene
 
 pub view Arrival() {
-  var shown = Layer.forest
-  live is_last = scene.swim.leg == :fifth
+  match progress.finished {
+    :free_swim => <EndOfFreeSwim/>
+    :leg_of(journey) => <EndOfLeg journey={journey}/>
+    :all_of(journey) => <EndOfJourney journey={journey}/>
+  }
+}
 
-  <section class="arrival" class.last={@is_last}>
+view EndOfFreeSwim() {
+  <Sunrise heading="She found the river">
+    <Figures/>
+    <div class="row">
+      <button class="ghost" on.click={game.return_to_title()}>"Back to the title"</button>
+      <button class="ghost" on.click={await share()}>"Share this forest"</button>
+      <button on.click={game.dive()}>"Swim it again"</button>
+      <button class="primary" on.click={game.dive_into_new_forest()}>"New forest"</button>
+    </div>
+  </Sunrise>
+}
+
+view EndOfLeg(journey: Journey) {
+  <Sunrise heading="She found the river">
+    <progress.UnsavedLegNotice/>
+    <Figures/>
+    <div class="row">
+      <button class="ghost" on.click={game.return_to_title()}>"Back to the title"</button>
+      <button class="ghost" on.click={await share()}>"Share this forest"</button>
+      <button class="primary" on.click={game.swim_on(journey)}>"Next forest"</button>
+    </div>
+  </Sunrise>
+}
+
+view EndOfJourney(journey: Journey) {
+  <Sunrise heading="Her journey is over">
+    <progress.UnsavedLegNotice/>
+    <Times journey={journey}/>
+    <div class="row">
+      <button class="primary" on.click={game.return_to_title()}>"Back to the title"</button>
+    </div>
+  </Sunrise>
+}
+
+// The map of the whole forest, with `children` below it.
+view Sunrise(heading: Str, children: view()) {
+  var shown = Layer.forest
+
+  <section class="arrival">
     <header>
       // The heading takes the focus, so that a key that's still held can't press a button.
-      <h1 tabindex="-1" autofocus>
-        if @is_last { "Her journey is over" } else { "She found the river" }
-      </h1>
+      <h1 tabindex="-1" autofocus>{heading}</h1>
       <tabs.Tabs
         id="layers"
         aria-label="What the map shows"
@@ -29,39 +70,7 @@ pub view Arrival() {
       </tabs.Tabs>
     </header>
     <tabs.Panel id="layers" class="map"><ForestMap shown={@shown}/></tabs.Panel>
-    <footer>
-      if game.journey is not none {
-        if game.is_passed_over {
-          <p class="unsaved" role="status">
-            "This leg wasn't saved, as the kept journey has changed."
-          </p>
-        } else {
-          <saves.Refusal/>
-        }
-      }
-      if @is_last and game.journey is some(journey) {
-        <Times journey={journey}/>
-      } else {
-        <Figures/>
-      }
-      <div class="row">
-        <button
-          class={if @is_last { "primary" } else { "ghost" }}
-          on.click={game.return_to_title()}
-        >
-          "Back to the title"
-        </button>
-        if not @is_last {
-          <button class="ghost" on.click={await share()}>"Share this forest"</button>
-          if game.journey is some(journey) {
-            <button class="primary" on.click={game.swim_on(journey)}>"Next forest"</button>
-          } else {
-            <button on.click={game.dive()}>"Swim it again"</button>
-            <button class="primary" on.click={game.dive_into_new_forest()}>"New forest"</button>
-          }
-        }
-      </div>
-    </footer>
+    <footer>children()</footer>
   </section>
 }
 
@@ -101,7 +110,7 @@ view Figures() {
 }
 
 view Times(journey: Journey) {
-  <dl>
+  <dl class="times">
     for i, time in journey.times key i {
       <div><dt>"Leg {i + 1}"</dt><dd>{clock(time)}</dd></div>
     }

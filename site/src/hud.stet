@@ -72,7 +72,7 @@ view Gauge(leg: Leg, strength: Strength) {
       <b>"{strength.seconds()} s"</b>
     </p>
     <p class="leg">"Leg {leg.number} of {Leg.all.size} · Marks stop at {leg.mark_limit / 100} m"</p>
-    <saves.Refusal/>
+    <saves.RefusedSaveNotice/>
   </div>
 }
 

@@ -68,10 +68,10 @@ pub fn Kept.finish_leg(edit self, swim: Swim) -> Journey? {
 }
 
 // A save that the browser refused: what it held then, and what this tab wanted it to hold.
-pub data Refused { held: Kept, wanted: Kept }
+pub data RefusedSave { held: Kept, wanted: Kept }
 
 // Makes a refused save again, over whatever other tabs have saved since.
-pub fn Kept.retry(edit self, refused: Refused) {
+pub fn Kept.retry(edit self, refused: RefusedSave) {
   spec is_untouched = (old @journey) == refused.held.journey
   claim if is_untouched { @journey == refused.wanted.journey }
 

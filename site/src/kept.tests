@@ -63,7 +63,7 @@ test "data that no journey could have left is unreadable" {
 fn decoded(text: Str) -> Kept { json.try_decode<Kept>(text) else panic("unreadable: {text}") }
 
 test "a refused leg is saved later, unless its journey has been replaced or completed" {
-  refused = Refused {
+  refused = RefusedSave {
     held: decoded(`{"journey":{"first":42,"times":[50]}}`),
     wanted: decoded(`{"journey":{"first":42,"times":[50,60,70]}}`),
   }
@@ -85,6 +85,6 @@ test "a refused leg is saved later, unless its journey has been replaced or comp
 
 test "a refused best total is saved later, beside another tab's journey" {
   var kept = decoded(`{"journey":{"first":9,"times":[40]},"best":400}`)
-  kept.retry(Refused { held: Kept { best: 400 }, wanted: Kept { best: 358 } })
+  kept.retry(RefusedSave { held: Kept { best: 400 }, wanted: Kept { best: 358 } })
   expect kept == decoded(`{"journey":{"first":9,"times":[40]},"best":358}`)
 }

@@ -2,7 +2,7 @@
 import storage
 import ./forest { Seed }
 import ./journey { Journey }
-import ./kept { Kept, Refused, WouldLose }
+import ./kept { Kept, RefusedSave, WouldLose }
 import ./swim { Swim }
 
 // A slot whose save has failed stops following other tabs, and can't `change` what they've saved.
@@ -10,32 +10,37 @@ import ./swim { Swim }
 live reader = storage.slot("journey", Kept(), shows_notice: false)
 live writer = storage.slot("journey", Kept(), shows_notice: false)
 
-// If the browser refuses a change, this tab remembers it, and tries again at the next.
-var refused: Refused? = none
+// If the browser refuses a save, this tab remembers it, and tries again at the next.
+var refused_save: RefusedSave? = none
 
 live latest = {
   var merged = @reader.value
-  if @refused is some(refused) { merged.retry(refused) }
+  if @refused_save is some(refused) { merged.retry(refused) }
   merged
 }
 
-pub live journey = @latest.journey
+pub live kept_journey = @latest.journey
 pub live best = @latest.best
-pub live has_failed = @refused is not none
 
-// Keeps a new journey, or else returns the one whose finished legs that would lose.
-pub fn begin(first: Seed, given_up: Journey?) -> Journey? {
-  var wanted = read_latest(), at_stake: Journey? = none
-  wanted.begin(first, given_up) catch WouldLose(loss) { at_stake = loss.journey }
+// A new journey isn't begun if that would lose the finished legs of the kept one.
+pub type BeginOutcome = begun | would_lose(Journey)
+
+// `given_up` is the journey that the player has agreed to lose.
+pub fn begin(first: Seed, given_up: Journey?) -> BeginOutcome {
+  var wanted = read_latest(), outcome = BeginOutcome.begun
+  wanted.begin(first, given_up) catch WouldLose(loss) { outcome = :would_lose(loss.journey) }
   save(wanted)
-  at_stake
+  outcome
 }
 
-pub fn finish_leg(swim: Swim) -> Journey? {
+// A leg is added to the kept journey if that awaits it, and otherwise it's passed over.
+pub type LegOutcome = added_to(Journey) | passed_over
+
+pub fn finish_leg(swim: Swim) -> LegOutcome {
   var wanted = read_latest()
   advanced = wanted.finish_leg(swim)
   save(wanted)
-  advanced
+  if advanced is some(journey) { :added_to(journey) } else { :passed_over }
 }
 
 // A tab that was frozen may not have heard of another's save.
@@ -46,15 +51,15 @@ fn read_latest() -> Kept {
 
 fn save(wanted: Kept) {
   held = @reader.value
-  @refused = none
+  @refused_save = none
   if wanted == held { return }
   @writer.set(wanted)
-  if @writer.has_failed { @refused = Refused { held, wanted } }
+  if @writer.has_failed { @refused_save = RefusedSave { held, wanted } }
   @reader.read_again()
 }
 
-pub view Refusal() {
-  if @has_failed {
-    <p class="unsaved" role="status">"This browser won't save the journey."</p>
-  }
+pub view RefusedSaveNotice() {
+  if @refused_save is not none { <Notice text="This browser won't save the journey."/> }
 }
+
+pub view Notice(text: Str) { <p class="unsaved" role="status">{text}</p> }

@@ -26,8 +26,8 @@ pub view Title() {
       " or the arrow keys, and turn her head with the pointer."
     </p>
     <div class="starts">
-      <saves.Refusal/>
-      if saves.journey is some(journey) and journey.leg() is some(leg) {
+      <saves.RefusedSaveNotice/>
+      if saves.kept_journey is some(journey) and journey.leg() is some(leg) {
         <button class="start" on.click={game.swim_on(journey)}>
           "Continue: leg {leg.number} of {Leg.all.size}"
         </button>
