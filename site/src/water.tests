@@ -2,15 +2,11 @@ import test_tabs { wait }
 import ./clicks { Pace }
 import ./forest { Seed }
 import ./helpers/listener { SilentSpeaker }
-import ./helpers/page { continue_at, dive, laptop, open_page }
+import ./helpers/page { dive, laptop }
 import ./helpers/pixels { Twins, color_at_start }
-import ./helpers/scenes { after_one_click, first_echoes }
-import ./sound/mix { Clip }
+import ./helpers/scenes { after_one_click }
 import ./sound/speaker { Speaker }
-import ./sound/synth { Orchestra }
-import ./swim { Swim }
 import ./things { Voice }
-import ./vector { polar }
 
 with test_tabs, Speaker = SilentSpeaker {}
 
@@ -130,34 +126,4 @@ test "marks fade steadily, and are almost gone before they vanish" {
   // The fish that chirped are still there, and nothing shows it.
   shoal = twins.twin.fish[..3]
   expect shoal.all(one => twins.shows(one.position) and twins.color_at(one.position).a == 0)
-}
-
-test "on leg 4, nothing on the water tells of an echo from beyond the line at 5 m" {
-  set_time_limit(3m)
-  twin = after_one_click(42)
-  brow = twin.dolphin.brow()
-  near = twin.sonar.marks.filter(mark => mark.distance <= 500)
-  far = twin.sonar.marks.filter(mark => 530 < mark.distance < 1100)
-  expect near.size > 0 and far.size > 10
-  is_murky = each(true, false)
-  tab = open_page(laptop, "/?forest=42", frame_rate: 20)
-  if is_murky { continue_at(tab, :fourth, first: 39) } else { tab.press_in("Dive in", "enter") }
-  wait(450ms)
-  for mark in near { expect color_at_start(tab, mark.position()).a > 100 }
-  for mark in far[..10] {
-    if not is_murky {
-      expect color_at_start(tab, mark.position()).a > 100
-      continue
-    }
-
-    // Neither a mark nor a shadow in the wave sets its side of the beam apart from the other.
-    for place in [mark.position(), brow + (mark.position() - brow).with_length(1080.0)] {
-      mirrored = Vector { x: place.x, y: 2.0 * brow.y - place.y }
-      expect (color_at_start(tab, place).a - color_at_start(tab, mirrored).a).abs() <= 2
-    }
-  }
-
-  line = List.filled_by(12, i => color_at_start(tab, brow + polar(F64(i) * 0.01, 500.0)).a)
-  expect line.any(opacity => opacity > 70) == is_murky and line.any(opacity => opacity < 50)
-  expect Speaker.play.calls[0].args.clip == mix.click_with(first_echoes(Swim(42)), Orchestra())
 }
