@@ -2,12 +2,14 @@
 
 @palette { color: #f2a0ae; gray: warm }
 
+/* The colors of the echoes, such as --fish, come from src/paint/colors.stet. */
 :root {
   --font-heading: "Iowan Old Style", "Palatino Linotype", Palatino, Georgia, serif;
   --ink: #f6e9dc;
   --dim: #b9a696;
   --pink: #f7aab8;
   --night: #070605;
+  --path: #ffb3c4;
 }
 
 body {

@@ -7,6 +7,7 @@ import ./game
 import ./hints/hints { Hints }
 import ./hud { Hud }
 import ./input
+import ./paint/colors { color_of }
 import ./pause { PauseMenu }
 import ./presses/first_second
 import ./presses/taps
@@ -39,6 +40,7 @@ claim never uses saves.begin except [progress.try_to_begin]
 view Page() {
   <main
     class="dark"
+    style.--fish={color_of(:chirp)}
     on.keydown={handle_swim_key(event)}
     on.keyup={input.release_key(event)}
     on.mount={

@@ -1,6 +1,7 @@
 // The page as a whole.
-import test_tabs { wait }
+import test_tabs { css, wait }
 import ./helpers/page { dive, laptop, open_page }
+import ./helpers/pixels { taught_color }
 
 with test_tabs
 
@@ -22,4 +23,10 @@ test "a reload in the middle of a swim goes back to the title" {
   wait(1s)
   tab.reload()
   expect tab.is_visible("Dive in")
+}
+
+test "the stylesheets are given the color that the title teaches for a fish" {
+  (r, g, b) = taught_color(:chirp)
+  expect open_page(laptop).attribute(css("main"), "style")
+    == "--fish: #{r.hex(2)}{g.hex(2)}{b.hex(2)};"
 }

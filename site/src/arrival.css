@@ -67,8 +67,8 @@ dd {
 }
 
 /* Three of the figures double as the map's legend. */
-.swum dt::before { content: "━ " / ""; color: #ffb3c4; }
-.fish dt::before { content: "◯ " / ""; color: #7fd8ff; }
+.swum dt::before { content: "━ " / ""; color: var(--path); }
+.fish dt::before { content: "◯ " / ""; color: var(--fish); }
 .bumps dt::before { content: "◉ " / ""; color: #f0604f; }
 
 @media (width < 40rem), (height < 34rem) {

@@ -5,6 +5,7 @@ import ./forest { Forest }
 import ./helpers/layout { check_fit }
 import ./helpers/listener { SilentSpeaker }
 import ./helpers/page { continue_at, open_page, phone, strength }
+import ./helpers/pixels { has_color_of }
 import ./helpers/scenes { ahead, idle_until, left_ms, on_leg, play }
 import ./hints/guide as hints { Guide }
 import ./leg { Leg }
@@ -246,6 +247,8 @@ test "the arrow shows beside her for her last 20 s, and not on the map or the ne
     expect strength(tab) == "{seconds} s"
     check_ahead_and_right(tab)
     if seconds == 20 {
+      // It has the color that the title teaches for a fish.
+      expect has_color_of(tab, css(".fish-arrow"), :chirp)
       check_beside_her(tab, 195.0, 471.2)
       tab.resize(760, 390)
     }
@@ -292,13 +295,4 @@ test "on leg 5 and muted, the arrow stands still in a pause, and swings left as 
   // She's at her largest now, and the words are still level.
   check_beside_her(tab, 195.0, 471.2)
   expect tab.bounding_box(css(".fish-arrow")).height.is_near(place.height, 0.01)
-}
-
-const hud_style: [u8] = embed "hud.css"
-const title_style: [u8] = embed "title.css"
-
-test "the arrow has the color that the title teaches for a fish" {
-  (_, some(rule)) = hud_style.cut_bytes(".fish-arrow \{") else panic("the arrow has no style")
-  expect rule.cut('}').0.contains(" color: #7fd8ff;")
-  expect title_style.contains(".chirp \{ color: #7fd8ff; }")
 }

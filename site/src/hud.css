@@ -102,7 +102,6 @@ progress::-moz-progress-bar { background: var(--bar); }
   gap: 0.1rem;
   min-width: 4.5rem;
   translate: 0 -75%;
-  color: #7fd8ff;
   font-size: 0.9rem;
   font-variant-numeric: tabular-nums;
   white-space: nowrap;
@@ -137,7 +136,7 @@ progress::-moz-progress-bar { background: var(--bar); }
 }
 
 .paces button[aria-pressed="true"] {
-  background: #f7aab822;
+  background: color-mix(in srgb, var(--pink) 13.3%, transparent);
 }
 
 .paces b {
@@ -153,13 +152,14 @@ progress::-moz-progress-bar { background: var(--bar); }
 .glow {
   position: absolute;
   inset: 0;
+  background: radial-gradient(transparent 45%, var(--tint));
   opacity: 0;
   pointer-events: none;
   animation: glow 0.9s ease-out;
 }
 
-.catching { background: radial-gradient(transparent 45%, #7fd8ff38); }
-.bumping { background: radial-gradient(transparent 45%, #d2402f38); }
+/* A catch's tint is the fish's color, which hud.stet sets. */
+.bumping { --tint: #d2402f38; }
 
 @keyframes glow {
   from { opacity: 1; }

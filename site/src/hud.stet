@@ -7,6 +7,7 @@ import ./camera { Screen }
 import ./clicks { Pace }
 import ./game
 import ./leg { Leg, Strength }
+import ./paint/colors { color_of }
 import ./saves
 import ./scene
 import ./sound/soundtrack
@@ -23,8 +24,10 @@ pub view Hud() {
   live compass = (-scene.camera.heading).to_degrees().round()
   live sound_label = if soundtrack.is_muted { "Unmute" } else { "Mute" }
 
-  // A new key replaces the element, which plays its glow again.
-  if @caught > 0 { <div class="glow catching" key={@caught}></div> }
+  // A new key replaces the element, which plays its glow again. The 38 is its opacity, in hex.
+  if @caught > 0 {
+    <div class="glow catching" style.--tint="{color_of(:chirp)}38" key={@caught}></div>
+  }
   if @bumps > 0 { <div class="glow bumping" key={@bumps}></div> }
   if Arrow.of(scene.swim) is some(arrow) { <FishArrow arrow={arrow}/> }
   <div class="hud">
@@ -81,7 +84,12 @@ view FishArrow(arrow: Arrow) {
   left = (screen.anchor.x + arrow_gap * scene.camera.scale(screen)).round()
   degrees = vector.turn_between(scene.camera.heading, arrow.angle).to_degrees().round()
 
-  <p class="fish-arrow" style.left="{left}px" style.top="{screen.anchor.y}px">
+  <p
+    class="fish-arrow"
+    style.color={color_of(:chirp)}
+    style.left="{left}px"
+    style.top="{screen.anchor.y}px"
+  >
     <span class="needle" style.rotate="{degrees}deg"><Icon name={icons.arrow_up}/></span>
     "Fish {arrow.meters} m"
   </p>

@@ -42,7 +42,7 @@ canvas {
 
 polyline {
   fill: none;
-  stroke: #ffb3c4;
+  stroke: var(--path);
   stroke-width: 15;
   stroke-linejoin: round;
   stroke-dasharray: 1;
@@ -55,7 +55,7 @@ polyline {
 }
 
 .start {
-  fill: #ffb3c4;
+  fill: var(--path);
 }
 
 .bump {
@@ -66,7 +66,7 @@ polyline {
 
 .catch {
   fill: none;
-  stroke: #7fd8ff;
+  stroke: var(--fish);
   stroke-width: 18;
 }
 

@@ -19,7 +19,8 @@ test "a ray goes as far as its reach and no farther" {
   expect entry(east, 449, disc(:trunk, 500, 0, 50)) is none
 }
 
-test "a leaf that lies on her brow is hit at once" {
+// That's why a swim leaves a leaf or a fish that lies on her brow out of what a click can meet.
+test "a ray that starts inside a thing meets it at once" {
   expect entry(east, 2000, disc(:leaf, -5, 0, 15)) == 0
 }
 

@@ -5,7 +5,7 @@
   place-items: center;
   width: 132px;
   height: 132px;
-  border: 1px solid #f7aab844;
+  border: 1px solid color-mix(in srgb, var(--pink) 26.7%, transparent);
   border-radius: 50%;
   touch-action: none;
   user-select: none;
@@ -15,7 +15,7 @@
   width: 40%;
   height: 40%;
   border-radius: 50%;
-  background: #f7aab855;
+  background: color-mix(in srgb, var(--pink) 33.3%, transparent);
   pointer-events: none;
 }
 

@@ -63,11 +63,6 @@ small {
   display: block;
 }
 
-.knock { color: #ffb055; }
-.hiss { color: #6fe08a; }
-.chirp { color: #7fd8ff; }
-.thud { color: #b08ae0; }
-
 .starts {
   display: grid;
   gap: 0.6rem;

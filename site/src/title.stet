@@ -2,6 +2,7 @@
 import icons { Icon }
 import ./game
 import ./leg { Leg }
+import ./paint/colors { color_of }
 import ./saves
 import ./sound/soundtrack
 import ./things { Kind }
@@ -51,7 +52,8 @@ pub view Title() {
 
 view Sample(kind: Kind, name: Str, advice: Str) {
   <button
-    class="plain sample {kind.voice.name}"
+    class="plain sample"
+    style.color={color_of(kind.voice)}
     aria-label={name}
     on.click={soundtrack.demonstrate(kind)}
   >

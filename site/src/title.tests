@@ -6,12 +6,12 @@ import ./helpers/listener { SilentSpeaker, clips_in }
 import ./helpers/page {
   choose_from_menu, dive, keep, laptop, offers, open_page, river, touch_screen,
 }
-import ./helpers/pixels { Twins, color_at_start }
+import ./helpers/pixels { Twins, color_at_start, has_color_of }
 import ./helpers/scenes { after_one_click }
 import ./sound/mix
 import ./sound/speaker { Speaker }
 import ./sound/synth { Orchestra }
-import ./things { Point, Thing }
+import ./things { Point, Thing, Voice }
 import ./vector { polar }
 
 with test_tabs, Speaker = SilentSpeaker {}
@@ -27,14 +27,14 @@ test "the title is silent until a sample is asked for" {
 }
 
 test "each button on the title has the color and the sound of the thing that it names" {
-  (label, kind, class) = each(
-    ("Trunks knock", Kind.trunk, "knock"),
-    ("Leaves hiss", Kind.leaf, "hiss"),
-    ("Fish chirp", Kind.fish, "chirp"),
-    ("Mud thuds", Kind.bank, "thud"),
+  (label, kind, voice) = each(
+    ("Trunks knock", Kind.trunk, Voice.knock),
+    ("Leaves hiss", Kind.leaf, Voice.hiss),
+    ("Fish chirp", Kind.fish, Voice.chirp),
+    ("Mud thuds", Kind.bank, Voice.thud),
   )
   tab = open_page(laptop, "/")
-  expect tab.name_of(css(".sample.{class}")) == label
+  expect has_color_of(tab, label, voice)
   tab.click(label)
   click = Click { number: 0, sent_at: 0, pace: :steady, origin: Point { x: 0, y: 0 }, facing: 0 }
   things = [Point { x: 380, y: -200 }, Point { x: 730, y: 390 }].map(center => Thing {

@@ -3,7 +3,7 @@ import ./clicks { Pace }
 import ./forest { Seed }
 import ./helpers/listener { SilentSpeaker }
 import ./helpers/page { dive, laptop }
-import ./helpers/pixels { Twins, color_at_start }
+import ./helpers/pixels { Twins, color_at_start, taught_color }
 import ./helpers/scenes { after_one_click }
 import ./sound/speaker { Speaker }
 import ./things { Voice }
@@ -71,17 +71,7 @@ test "after she has swum and turned, marks are drawn where they were heard, and 
   for i in 0..unheard.size by unheard.size / 40 { expect twins.color_at(unheard[i]).a < 50 }
 }
 
-// The title screen teaches these colors.
-table taught_color(voice: Voice) -> (Int, Int, Int) {
-  :knock => (255, 176, 85)
-  :hiss  => (111, 224, 138)
-  :chirp => (127, 216, 255)
-  :thud  => (176, 138, 224)
-}
-
-const title_style: [u8] = embed "title.css"
-
-test "each voice's marks have the color of its button on the title screen" {
+test "each voice's marks have the color that the title teaches" {
   set_time_limit(3m)
   var twins = Twins(27, pixel_ratio: 2.0)
   twins.hold([], 1000)
@@ -95,7 +85,6 @@ test "each voice's marks have the color of its button on the title screen" {
 
 fn check_color(twins: Twins, voice: Voice) {
   (r, g, b) = taught_color(voice)
-  expect title_style.contains(".{voice.name} \{ color: #{r.hex(2)}{g.hex(2)}{b.hex(2)}; }")
   drawn = twins.color_at(twins.lone_mark(voice, _ => true).position())
   expect (drawn.r - r).abs() < 20 and (drawn.g - g).abs() < 20 and (drawn.b - b).abs() < 20
 }

@@ -76,3 +76,18 @@ pub fn Twins.lone_mark(self, voice: Voice, is_wanted: fn(Mark) -> Bool) -> Mark 
       .max_by(mark => mark.distance)
     else panic("she hasn't heard a lone {voice.name}")
 }
+
+// The title teaches these colors. They're written out again here, to check paint/colors.stet.
+pub table taught_color(voice: Voice) -> (Int, Int, Int) {
+  :knock => (255, 176, 85)
+  :hiss  => (111, 224, 138)
+  :chirp => (127, 216, 255)
+  :thud  => (176, 138, 224)
+}
+
+// Whether the element's own style gives it the color of this voice.
+pub fn has_color_of(tab: BrowserTab, target: Str, voice: Voice) -> Bool {
+  (r, g, b) = taught_color(voice)
+  style = tab.attribute(target, "style") else ""
+  style.split(';').list().any(rule => rule.trim() == "color: rgb({r}, {g}, {b})")
+}

@@ -3,16 +3,9 @@ import browser
 import math { pi }
 import ../clicks { to_radians }
 import ../sonar { Mark, mark_life_ms }
-import ../things { Voice }
 import ../vector { Vector }
+import ./colors { color_of }
 import ./pen { Pen, fill_disc, fill_oval, stroke_line, stroke_ring }
-
-table color_of(voice: Voice) -> Str {
-  :knock => "#ffb055"
-  :hiss  => "#6fe08a"
-  :chirp => "#7fd8ff"
-  :thud  => "#b08ae0"
-}
 
 // On the map, a mark is a plain dot that doesn't fade.
 pub fn paint_remembered(pen: Pen, mark: Mark) {
