@@ -1,5 +1,4 @@
 import ./helpers/scenes { disc }
-import ./things { Kind }
 import ./vector { Vector, polar }
 
 fn click(pace: Pace, facing: i32 = 0, number: Size = 0) -> Click {

@@ -1,5 +1,4 @@
 import ./helpers/scenes { ahead, disc }
-import ./things { Kind }
 
 fn after(seconds: Int, steering: Steering, things: [Thing] = []) -> Dolphin {
   var dolphin = Dolphin(Vector {})

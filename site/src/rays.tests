@@ -1,5 +1,4 @@
 import ./helpers/scenes { disc }
-import ./things { Kind }
 
 const east = Ray { origin: Point { x: 0, y: 0 }, dx: 1000, dy: 0 }
 

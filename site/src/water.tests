@@ -1,6 +1,6 @@
 import test_tabs { wait }
 import ./clicks { Pace }
-import ./forest { Seed }
+import ./forest
 import ./helpers/listener { SilentSpeaker }
 import ./helpers/page { dive, laptop }
 import ./helpers/pixels { Twins, color_at_start, taught_color }
