@@ -134,7 +134,20 @@ pub fn Swim.advance(edit self, ms: u8, steering: Steering, pace: Pace) -> List<E
 
   arrived = @sonar.listen(u16(done))
   @journal.note_echoes(arrived)
+
+  // Without these two steps, the claim about the fish takes a long search.
+  spec moved_fish = @fish
+  prove every one in moved_fish {
+    any before in old @fish { before.last_heard == one.last_heard }
+  }
+
   fish.note_echoes(edit @fish, arrived)
+  prove every i, one in @fish {
+    one.last_heard == moved_fish[i].last_heard or any echo in arrived {
+      echo.source.kind == :fish and echo.source.center == one.last_heard
+    }
+  }
+
   if @is_spent() { return events }
   if @strength is some(left) and left.is_low() and left.seconds() != seconds {
     events.push(:heartbeat)
