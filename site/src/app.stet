@@ -40,7 +40,7 @@ claim never uses saves.begin except [progress.try_to_begin]
 view Page() {
   <main
     class="dark"
-    style.--fish={color_of(:chirp)}
+    style.--fish="{color_of(:chirp)}"
     on.keydown={handle_swim_key(event)}
     on.keyup={input.release_key(event)}
     on.mount={

@@ -28,5 +28,5 @@ test "a reload in the middle of a swim goes back to the title" {
 test "the stylesheets are given the color that the title teaches for a fish" {
   (r, g, b) = taught_color(:chirp)
   expect open_page(laptop).attribute(css("main"), "style")
-    == "--fish: #{r.hex(2)}{g.hex(2)}{b.hex(2)};"
+    == "--fish: #{r.hex(2)}{g.hex(2)}{b.hex(2)}ff;"
 }

@@ -24,9 +24,9 @@ pub view Hud() {
   live compass = (-scene.camera.heading).to_degrees().round()
   live sound_label = if soundtrack.is_muted { "Unmute" } else { "Mute" }
 
-  // A new key replaces the element, which plays its glow again. The 38 is its opacity, in hex.
+  // A new key replaces the element, which plays its glow again.
   if @caught > 0 {
-    <div class="glow catching" style.--tint="{color_of(:chirp)}38" key={@caught}></div>
+    <div class="glow catching" style.--tint="{color_of(:chirp).with_alpha(56)}" key={@caught}></div>
   }
   if @bumps > 0 { <div class="glow bumping" key={@bumps}></div> }
   if Arrow.of(scene.swim) is some(arrow) { <FishArrow arrow={arrow}/> }
@@ -86,7 +86,7 @@ view FishArrow(arrow: Arrow) {
 
   <p
     class="fish-arrow"
-    style.color={color_of(:chirp)}
+    style.color="{color_of(:chirp)}"
     style.left="{left}px"
     style.top="{screen.anchor.y}px"
   >

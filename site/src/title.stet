@@ -53,7 +53,7 @@ pub view Title() {
 view Sample(kind: Kind, name: Str, advice: Str) {
   <button
     class="plain sample"
-    style.color={color_of(kind.voice)}
+    style.color="{color_of(kind.voice)}"
     aria-label={name}
     on.click={soundtrack.demonstrate(kind)}
   >

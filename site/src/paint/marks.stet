@@ -4,12 +4,12 @@ import math { pi }
 import ../clicks { to_radians }
 import ../sonar { Mark, mark_life_ms }
 import ../vector { Vector }
-import ./colors { color_of }
+import ./colors { ink_of }
 import ./pen { Pen, fill_disc, fill_oval, stroke_line, stroke_ring }
 
 // On the map, a mark is a plain dot that doesn't fade.
 pub fn paint_remembered(pen: Pen, mark: Mark) {
-  pen.fill_style = color_of(mark.voice)
+  pen.fill_style = ink_of(mark.voice)
   for (radius, opacity) in [(26.0, 0.07), (9.0, 0.85)] {
     pen.global_alpha = opacity
     fill_disc(pen, mark.position(), radius)
@@ -24,7 +24,7 @@ pub fn paint(pen: Pen, mark: Mark, age_ms: F64) {
   strength = 0.6 * (1.0 - age_ms / F64(mark_life_ms)) + 0.4 * flare
   size = 2.0 + F64(mark.distance) * to_radians(mark.click.pace.ray_spacing) * 0.5
   across = to_radians(Int(mark.click.facing) + mark.bearing) + pi / 2.0
-  pen.fill_style = color_of(mark.voice)
+  pen.fill_style = ink_of(mark.voice)
   if flare > 0.08 { paint_flare(pen, mark, size, flare) }
   pen.global_alpha = strength
   match mark.voice {
@@ -48,7 +48,7 @@ fn paint_flare(pen: Pen, mark: Mark, size: F64, flare: F64) {
   for share in [1.7, 2.7] { fill_disc(pen, position, size * share) }
 
   pen.global_alpha = 0.013 * min(size, 10.0) * flare
-  pen.stroke_style = color_of(mark.voice)
+  pen.stroke_style = ink_of(mark.voice)
   pen.line_width = size * 0.25
   stroke_line(pen, [mark.click.origin.vector(), position])
 }
@@ -58,7 +58,7 @@ fn paint_chirp(pen: Pen, position: Vector, strength: F64, flare: F64) {
   pen.global_alpha = strength * strength
   fill_disc(pen, position, 3.0 + 5.0 * flare)
   pen.global_alpha = 0.7 * flare
-  pen.stroke_style = color_of(:chirp)
+  pen.stroke_style = ink_of(:chirp)
   pen.line_width = 1.5
   stroke_ring(pen, position, 42.0 - 34.0 * flare)
 }
